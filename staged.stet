@@ -1,0 +1,3 @@
+// Adds and drops shared data structures in stages, while many processes keep using them.
+
+pub module
