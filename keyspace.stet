@@ -1,0 +1,75 @@
+// Ranges of keys, and the set of keys that a backfill or a purge has yet to cover.
+//
+// A key is any string of bytes, in the order that a sorted store keeps them. The key space has no
+// declared bounds, so a row that's inserted while a change runs can't fall outside it.
+
+// The keys from `start` up to but not including `end`. With no end, it includes all later keys.
+pub data KeyRange { start: List<u8> = [], end: List<u8>? = none }
+
+pub fn KeyRange.all() -> KeyRange { KeyRange {} }
+
+pub fn KeyRange.between(start: [u8], end: [u8]) -> KeyRange { KeyRange { start, end } }
+
+pub fn KeyRange.starting_at(start: [u8]) -> KeyRange { KeyRange { start } }
+
+pub fn KeyRange.has(self, key: [u8]) -> Bool {
+  claim result == (@start <= key and (@end is none or (@end is some(end) and key < end)))
+
+  @start <= key and not @ends_by(key)
+}
+
+pub fn KeyRange.is_empty(self) -> Bool { @ends_by(@start) }
+
+// Whether all of the range comes before this key.
+fn KeyRange.ends_by(self, key: [u8]) -> Bool { @end is some(end) and end <= key }
+
+// The ranges are in order and don't overlap, so a report finds its place by binary search.
+pub type KeySet { pub readonly ranges: List<KeyRange> }
+  claim every range in @ranges { not range.is_empty() }
+  claim every j in 0..@ranges.size {
+    every i in 0..j { @ranges[i].ends_by(@ranges[j].start) }
+  }
+
+pub fn KeySet.all() -> KeySet {
+  claim not result.is_empty()
+  claim every key: List<u8> { result.has(key) }
+
+  KeySet { ranges: [KeyRange.all()] }
+}
+
+pub fn KeySet.empty() -> KeySet {
+  claim result.is_empty()
+
+  KeySet { ranges: [] }
+}
+
+pub spec fn KeySet.has(self, key: [u8]) -> Bool {
+  any range in @ranges { range.has(key) }
+}
+
+pub fn KeySet.is_empty(self) -> Bool {
+  claim result == every key: List<u8> { not @has(key) }
+
+  @ranges.is_empty()
+}
+
+pub fn KeySet.remove(edit self, done: KeyRange) {
+  claim every key: List<u8> { @has(key) == ((old self).has(key) and not done.has(key)) }
+
+  if done.is_empty() { return }
+  first = @ranges.partition_point(range => range.ends_by(done.start))
+  after = @ranges.partition_point(range => not done.ends_by(range.start))
+  if first >= after { return }
+
+  // Only the first and the last of the overlapping ranges can stick out.
+  var rest = List<KeyRange>()
+  if @ranges[first].start < done.start {
+    rest.push(KeyRange.between(@ranges[first].start, done.start))
+  }
+
+  if done.end is some(end) and not @ranges[after - 1].ends_by(end) {
+    rest.push(KeyRange { start: end, end: @ranges[after - 1].end })
+  }
+
+  @ranges.replace_range(first, after, rest)
+}

@@ -1,0 +1,43 @@
+test "ranges may be reported in any order, and may overlap" {
+  var keys = KeySet.all()
+  keys.remove(KeyRange.between("g", "p"))
+  expect keys.ranges == [KeyRange.between("", "g"), KeyRange.starting_at("p")]
+  keys.remove(KeyRange.starting_at("m"))
+  keys.remove(KeyRange.between("g", "p"))
+  expect keys.ranges == [KeyRange.between("", "g")]
+  keys.remove(KeyRange.between("", "h"))
+  expect keys.is_empty()
+}
+
+test "a gap of a single key is noticed" {
+  var keys = KeySet.all()
+  keys.remove(KeyRange.between("", "m"))
+  keys.remove(KeyRange.starting_at(['m', 0]))
+  expect keys.ranges == [KeyRange.between("m", ['m', 0])]
+}
+
+test "an empty or backward range covers nothing" {
+  var keys = KeySet.all()
+  keys.remove(KeyRange.between("m", each("m", "a", "")))
+  expect keys.ranges == [KeyRange.all()]
+}
+
+// With so few bounds, generated ranges often touch and overlap.
+type Bound = u8 where it < 8
+
+test "the keys left are those that no report covered" (reports: List<(Bound, Bound?)>) {
+  var keys = KeySet.all(), is_left = [true; 9]
+  for (start, end) in reports {
+    done = if end is some(stop) {
+      KeyRange.between([start], [stop])
+    } else {
+      KeyRange.starting_at([start])
+    }
+
+    keys.remove(done)
+    for key in Int(start)..Int(end else 9) { is_left[key] = false }
+    for key in 0..9 {
+      expect keys.ranges.count(range => range.has([u8(key)])) == Int(is_left[key])
+    }
+  }
+}
