@@ -1,0 +1,136 @@
+// Checks a change against the schema, and says which stage each element has in each phase of it.
+
+import graph
+import ./stages { Stage }
+
+// An index, a field, a constraint or anything else that processes have to keep up to date. It
+// depends on the elements that it's computed from.
+pub data Element { name: Text, depends_on: List<Text> = [] }
+
+pub data Change { add: List<Element> = [], drop: List<Text> = [] }
+
+pub type PlanError =
+  | duplicate_element(Text)
+  | unknown_element(Text)
+  | missing_dependency(Dependency)
+  | dependency_cycle(List<Text>)
+
+pub data Dependency { element: Text, needs: Text }
+
+PlanError is Shown {
+  fn text(self) -> Text {
+    match self {
+      :duplicate_element(name) => "there's already an element called {name}"
+      :unknown_element(name) => "there's no element called {name} to drop"
+      :missing_dependency(it) => "{it.element} depends on {it.needs}, which would be missing"
+      :dependency_cycle(names) => "these elements depend on each other: {names.join(", ")}"
+    }
+  }
+}
+
+pub type Role = kept | added | dropped
+
+// Each row is one version, which all the elements of a change share. Dropped elements stay public
+// until the added ones have passed validation, so a failure costs no data. Readers then switch from
+// the old to the new in a single version.
+pub table Phase | added: Stage | dropped: Stage {
+  unchanged     | :absent      | :public
+  deleting_new  | :delete_only | :public
+  writing_new   | :write_only  | :public
+  filling_new   | :backfill    | :public
+  switched      | :public      | :backfill
+  writing_old   | :public      | :write_only
+  deleting_old  | :public      | :delete_only
+  changed       | :public      | :absent
+}
+
+pub fn Phase.stage(self, role: Role) -> Stage {
+  match role {
+    :kept => :public
+    :added => @added
+    :dropped => @dropped
+  }
+}
+
+pub fn Phase.toward(self, goal: Phase) -> Phase {
+  claim Int(result) == Int(self) + (Int(goal) - Int(self)).sign()
+
+  Phase.all[Int(self) + (Int(goal) - Int(self)).sign()]
+}
+
+pub data Entry { role: Role, depends_on: List<Text> }
+
+// Holds every element that exists before or after a change.
+pub type Plan { pub readonly entries: Map<Text, Entry> }
+  claim every _, entry in @entries {
+    every name in entry.depends_on { supports(@entries, name, entry.role) }
+  }
+
+// Whether the named element is there for as long as a dependent with this role is.
+fn supports(entries: Map<Text, Entry>, name: Str, dependent: Role) -> Bool {
+  entries.get(name) is some(entry) and (entry.role == :kept or entry.role == dependent)
+}
+
+pub fn Plan.new(schema: [Element], change: Change) -> Plan fails PlanError {
+  var entries = Map<Text, Entry>()
+  declare(edit entries, schema, :kept)
+  for name in change.drop {
+    edit entry = entries.get(name) else fail :unknown_element(name)
+    entry.role = :dropped
+  }
+
+  declare(edit entries, change.add, :added)
+  for element, entry in entries {
+    for needs in entry.depends_on {
+      if not supports(entries, needs, entry.role) {
+        fail :missing_dependency(Dependency { element, needs })
+      }
+    }
+  }
+
+  if dependency_order(entries) is :cycle(names) { fail :dependency_cycle(names) }
+  Plan { entries }
+}
+
+fn declare(edit entries: Map<Text, Entry>, elements: [Element], role: Role) fails PlanError {
+  for element in elements {
+    if entries.has(element.name) { fail :duplicate_element(element.name) }
+    entries[element.name] = Entry { role, depends_on: element.depends_on }
+  }
+}
+
+fn dependency_order(entries: Map<Text, Entry>) -> graph.SortResult<Text> {
+  var edges = List<(Text, Text)>()
+  for name, entry in entries {
+    for dependency in entry.depends_on { edges.push((name, dependency)) }
+  }
+
+  graph.dependency_order(entries.keys(), edges)
+}
+
+pub fn Plan.stage(self, element: Str, phase: Phase) -> Stage {
+  if @entries.get(element) is some(entry) { phase.stage(entry.role) } else { :absent }
+}
+
+pub fn Plan.has_any(self, role: Role) -> Bool { @entries.any((_, entry) => entry.role == role) }
+
+pub fn Plan.names(self, role: Role) -> List<Text> {
+  @entries.filter_map((name, entry) => if entry.role == role { copy name } else { none })
+}
+
+// A change skips the phases in which nothing of its own would move.
+pub fn Plan.first_phase(self) -> Phase {
+  if @has_any(:added) { :unchanged } else { :filling_new }
+}
+
+pub fn Plan.last_phase(self) -> Phase {
+  if @has_any(:dropped) { :changed } else if @has_any(:added) { :switched } else { :filling_new }
+}
+
+pub proof fn no_element_is_ahead_of_a_dependency(plan: Plan, phase: Phase) {
+  claim every name, entry in plan.entries {
+    every dependency in entry.depends_on {
+      Int(plan.stage(name, phase)) <= Int(plan.stage(dependency, phase))
+    }
+  }
+}
