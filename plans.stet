@@ -61,10 +61,17 @@ pub fn Phase.toward(self, goal: Phase) -> Phase {
 pub data Entry { role: Role, depends_on: List<Text> }
 
 // Holds every element that exists before or after a change.
-pub type Plan { pub readonly entries: Map<Text, Entry> }
+pub type Plan { pub readonly entries: Map<Text, Entry>, dependents: Map<Text, Set<Text>> }
   claim every _, entry in @entries {
     every name in entry.depends_on { supports(@entries, name, entry.role) }
   }
+  claim every name, entry in @entries {
+    every dependency in entry.depends_on { is_linked(@dependents, dependency, name) }
+  }
+
+fn is_linked(dependents: Map<Text, Set<Text>>, dependency: Str, dependent: Str) -> Bool {
+  dependents.get(dependency) is some(names) and names.has(dependent)
+}
 
 // Whether the named element is there for as long as a dependent with this role is.
 fn supports(entries: Map<Text, Entry>, name: Str, dependent: Role) -> Bool {
@@ -89,7 +96,7 @@ pub fn Plan.new(schema: [Element], change: Change) -> Plan fails PlanError {
   }
 
   if dependency_order(entries) is :cycle(names) { fail :dependency_cycle(names) }
-  Plan { entries }
+  Plan { dependents: find_dependents(entries), entries }
 }
 
 fn declare(edit entries: Map<Text, Entry>, elements: [Element], role: Role) fails PlanError {
@@ -99,7 +106,20 @@ fn declare(edit entries: Map<Text, Entry>, elements: [Element], role: Role) fail
   }
 }
 
-fn dependency_order(entries: Map<Text, Entry>) -> graph.SortResult<Text> {
+fn find_dependents(entries: Map<Text, Entry>) -> Map<Text, Set<Text>> {
+  claim every name, entry in entries {
+    every dependency in entry.depends_on { is_linked(result, dependency, name) }
+  }
+
+  var dependents = Map<Text, Set<Text>>()
+  for name, entry in entries {
+    for dependency in entry.depends_on { dependents.get_or_insert(dependency, Set()).add(name) }
+  }
+
+  dependents
+}
+
+pub fn dependency_order(entries: Map<Text, Entry>) -> graph.SortResult<Text> {
   var edges = List<(Text, Text)>()
   for name, entry in entries {
     for dependency in entry.depends_on { edges.push((name, dependency)) }
@@ -110,6 +130,14 @@ fn dependency_order(entries: Map<Text, Entry>) -> graph.SortResult<Text> {
 
 pub fn Plan.stage(self, element: Str, phase: Phase) -> Stage {
   if @entries.get(element) is some(entry) { phase.stage(entry.role) } else { :absent }
+}
+
+pub fn Plan.dependencies_of(self, element: Str) -> [Text] {
+  if @entries.get(element) is some(entry) { entry.depends_on } else { [] }
+}
+
+pub fn Plan.dependents_of(self, element: Str) -> List<Text> {
+  if @dependents.get(element) is some(names) { names.keys() } else { [] }
 }
 
 pub fn Plan.has_any(self, role: Role) -> Bool { @entries.any((_, entry) => entry.role == role) }
