@@ -132,6 +132,17 @@ pub fn Plan.stage(self, element: Str, phase: Phase) -> Stage {
   if @entries.get(element) is some(entry) { phase.stage(entry.role) } else { :absent }
 }
 
+pub fn Plan.public_elements(self, phase: Phase) -> List<Element> {
+  var elements = List<Element>()
+  for name, entry in @entries {
+    if phase.stage(entry.role) == :public {
+      elements.push(Element { name, depends_on: entry.depends_on })
+    }
+  }
+
+  elements
+}
+
 pub fn Plan.dependencies_of(self, element: Str) -> [Text] {
   if @entries.get(element) is some(entry) { entry.depends_on } else { [] }
 }

@@ -1,3 +1,114 @@
 // Adds and drops shared data structures in stages, while many processes keep using them.
+//
+// A Coordinator only keeps the books. Its caller passes on what the processes report, and hands
+// their duties and jobs back to them.
 
 pub module
+
+import ./fleet { Fleet }
+import ./plans { Phase, Plan }
+import ./stages
+import ./steps
+
+pub type Stage = stages.Stage
+pub type Version = fleet.Version
+pub type ProcessError = fleet.ProcessError
+pub type Element = plans.Element
+pub type Change = plans.Change
+pub type Dependency = plans.Dependency
+pub type PlanError = plans.PlanError
+pub type Step = steps.Step
+pub type Move = steps.Move
+
+// What a process does with each element while it runs one version.
+pub data Duties {
+  version: Version,
+  // The elements that may be used to answer a query.
+  to_read: Set<Text> = Set(),
+  // The elements that get a row's new entry when it's inserted or updated.
+  to_write: Set<Text> = Set(),
+  // The elements that lose a row's old entry when it's updated or deleted.
+  to_delete: Set<Text> = Set(),
+}
+
+// The latest version is in `phase` of the plan, and the one before it is in `previous`.
+pub type Coordinator { fleet: Fleet, plan: Plan, phase: Phase, previous: Phase }
+  claim -1 <= Int(@phase) - Int(@previous) <= 1
+
+// Starts at version 1, with the elements that are already public.
+pub fn Coordinator.new(schema: [Element]) -> Coordinator fails PlanError {
+  plan = Plan.new(schema, Change {})
+  phase = plan.first_phase()
+  Coordinator { fleet: Fleet.new(), plan, phase, previous: phase }
+}
+
+// Returns the latest version.
+pub fn Coordinator.version(self) -> Version { @fleet.latest }
+
+// Returns an element's stage in the latest version. An unknown element is absent.
+pub fn Coordinator.stage(self, element: Str) -> Stage { @plan.stage(element, @phase) }
+
+// Returns the elements that are public in the latest version.
+pub fn Coordinator.schema(self) -> List<Element> { @plan.public_elements(@phase) }
+
+// Returns the steps that a change would take, without beginning it.
+pub fn Coordinator.plan(self, change: Change) -> List<Step> fails PlanError {
+  steps.steps_of(Plan.new(@schema(), change))
+}
+
+// Adds a process, and returns the duties that it starts with. It mustn't touch the data before.
+pub fn Coordinator.join(edit self, process: Str) -> Duties fails ProcessError {
+  @fleet.join(process)
+  @duties(@version())
+}
+
+// Records that a process runs this version, and has finished all its work under earlier ones.
+pub fn Coordinator.report_version(edit self, process: Str, version: Int) fails ProcessError {
+  @fleet.report(process, version)
+}
+
+// Stops waiting for a process. Call it only once the process can no longer touch the data.
+pub fn Coordinator.leave(edit self, process: Str) { @fleet.leave(process) }
+
+// Returns none if the process hasn't joined, or has left.
+pub fn Coordinator.version_of(self, process: Str) -> Version? { @fleet.version_of(process) }
+
+// Returns the processes that haven't reported the latest version.
+pub fn Coordinator.lagging(self) -> List<Text> { @fleet.behind.keys() }
+
+// Answers for the latest version, and for the one before while a process still runs it.
+pub fn Coordinator.duties(self, version: Int) -> Duties fails ProcessError {
+  claim succeeds == @is_in_use(version)
+  claim if succeeds {
+    every element: Text {
+      result.to_read.has(element) == @stage_in(version, element).is_read
+        and result.to_write.has(element) == @stage_in(version, element).is_written
+        and result.to_delete.has(element) == @stage_in(version, element).is_deleted
+    }
+  }
+
+  if version > @version() { fail :unpublished_version(version) }
+  if not @is_in_use(version) { fail :outdated_version(version) }
+
+  var duties = Duties { version }
+  for element, entry in @plan.entries {
+    stage = @phase_of(version).stage(entry.role)
+    if stage.is_read { duties.to_read.add(element) }
+    if stage.is_written { duties.to_write.add(element) }
+    if stage.is_deleted { duties.to_delete.add(element) }
+  }
+
+  duties
+}
+
+internal fn Coordinator.is_in_use(self, version: Int) -> Bool {
+  version == @version() or (version == @version() - 1 and not @fleet.is_caught_up())
+}
+
+fn Coordinator.phase_of(self, version: Int) -> Phase {
+  if version == @version() { @phase } else { @previous }
+}
+
+internal spec fn Coordinator.stage_in(self, version: Int, element: Str) -> Stage {
+  @plan.stage(element, @phase_of(version))
+}
