@@ -5,14 +5,18 @@
 
 pub module
 
+part jobs
+
 import ./fleet { Fleet }
-import ./plans { Phase, Plan }
+import ./keyspace { KeySet }
+import ./plans { Phase, Plan, Role }
 import ./stages
 import ./steps
 
 pub type Stage = stages.Stage
 pub type Version = fleet.Version
 pub type ProcessError = fleet.ProcessError
+pub type KeyRange = keyspace.KeyRange
 pub type Element = plans.Element
 pub type Change = plans.Change
 pub type Dependency = plans.Dependency
@@ -31,9 +35,31 @@ pub data Duties {
   to_delete: Set<Text> = Set(),
 }
 
-// The latest version is in `phase` of the plan, and the one before it is in `previous`.
-pub type Coordinator { fleet: Fleet, plan: Plan, phase: Phase, previous: Phase }
+// How the latest change is going. It's `idle` until the first one begins.
+pub type Status = idle | applying | applied
+
+pub type Advance = published(Version) | waiting_for_processes | waiting_for_jobs | finished
+
+pub data ChangeInProgress {}
+
+ChangeInProgress is Shown {
+  fn text(self) -> Text { "another change is still in progress" }
+}
+
+pub type Coordinator {
+  pub readonly status: Status = :idle,
+  fleet: Fleet,
+  plan: Plan,
+  // The latest version is in `phase` of the plan, and the one before it is in `previous`.
+  phase: Phase,
+  previous: Phase,
+  // Each added element that hasn't passed validation, and the keys left to backfill.
+  unverified: Map<Text, KeySet> = Map(),
+  // Each element that's on its way out and may still have data, and the keys left to purge.
+  unpurged: Map<Text, KeySet> = Map(),
+}
   claim -1 <= Int(@phase) - Int(@previous) <= 1
+  claim @is_busy() or @fleet.is_caught_up()
 
 // Starts at version 1, with the elements that are already public.
 pub fn Coordinator.new(schema: [Element]) -> Coordinator fails PlanError {
@@ -51,9 +77,55 @@ pub fn Coordinator.stage(self, element: Str) -> Stage { @plan.stage(element, @ph
 // Returns the elements that are public in the latest version.
 pub fn Coordinator.schema(self) -> List<Element> { @plan.public_elements(@phase) }
 
+// Whether a change has begun, and `advance` hasn't yet said that it's finished.
+pub fn Coordinator.is_busy(self) -> Bool { @status is :applying }
+
 // Returns the steps that a change would take, without beginning it.
-pub fn Coordinator.plan(self, change: Change) -> List<Step> fails PlanError {
-  steps.steps_of(Plan.new(@schema(), change))
+pub fn Coordinator.plan(self, change: Change) -> List<Step> fails PlanError | ChangeInProgress {
+  steps.steps_of(@plan_for(change))
+}
+
+// Begins a change. No process is affected until `advance` publishes its first version.
+pub fn Coordinator.begin(edit self, change: Change) fails PlanError | ChangeInProgress {
+  plan = @plan_for(change)
+  @status = :applying
+  @phase = plan.first_phase()
+  @previous = @phase
+  @unverified = all_keys_of(plan, :added)
+  @unpurged = all_keys_of(plan, :dropped)
+  @plan = plan
+}
+
+fn Coordinator.plan_for(self, change: Change) -> Plan fails PlanError | ChangeInProgress {
+  if @is_busy() { fail ChangeInProgress {} }
+  Plan.new(@schema(), change)
+}
+
+// Publishes the next version if that's safe, and otherwise says what it's waiting for. A change is
+// finished once every process runs its last version.
+pub fn Coordinator.advance(edit self) -> Advance {
+  if not @is_busy() { return :finished }
+  if not @fleet.is_caught_up() { return :waiting_for_processes }
+
+  next = @phase.toward(@plan.last_phase())
+  if next == @phase {
+    @status = :applied
+    return :finished
+  }
+
+  if @has_work_before(next) { return :waiting_for_jobs }
+  @fleet.publish()
+  @previous = @phase
+  @phase = next
+  :published(@version())
+}
+
+fn Coordinator.has_work_before(self, next: Phase) -> Bool {
+  match next {
+    :switched => not @unverified.is_empty()
+    :changed => not @unpurged.is_empty()
+    :unchanged | :deleting_new | :writing_new | :filling_new | :writing_old | :deleting_old => false
+  }
 }
 
 // Adds a process, and returns the duties that it starts with. It mustn't touch the data before.

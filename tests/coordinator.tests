@@ -1,4 +1,4 @@
-import staged { Change, Coordinator, Duties, Element }
+import staged { Change, ChangeInProgress, Coordinator, Duties, Element, Job, KeyRange, Task }
 
 const schema: List<Element> = [
   Element { name: "fax" },
@@ -23,4 +23,124 @@ test "a change can be planned without beginning it" {
   coordinator = Coordinator.new(schema)
   expect coordinator.plan(Change { drop: ["by_fax"] }).size == 4
   expect coordinator.plan(Change { drop: ["fax"] }) fails :missing_dependency(_)
+}
+
+const add_email = Change {
+  add: [Element { name: "by_email", depends_on: ["email"] }, Element { name: "email" }],
+}
+
+const drop_fax = Change { drop: ["fax", "by_fax"] }
+
+// Ann and Bo are running, and the change has published this many versions. Nobody has reported the
+// last of them.
+fn after_steps(change: Change, count: Int) -> Coordinator {
+  var coordinator = Coordinator.new(schema)
+  for process in ["ann", "bo"] { _ = coordinator.join(process) }
+  coordinator.begin(change)
+  for _ in 0..count {
+    catch_up(edit coordinator)
+    finish_jobs(edit coordinator)
+    expect coordinator.advance() is :published(_)
+  }
+
+  coordinator
+}
+
+fn catch_up(edit coordinator: Coordinator) {
+  for process in coordinator.lagging() {
+    coordinator.report_version(process, coordinator.version())
+  }
+}
+
+fn finish_jobs(edit coordinator: Coordinator) {
+  while coordinator.jobs() is [job, ..] {
+    match job.task {
+      :backfill | :purge => coordinator.report_covered(job, KeyRange.all())
+      :validate => coordinator.report_valid(job)
+    }
+  }
+}
+
+fn job_for(coordinator: Coordinator, task: Task, element: Str) -> Job {
+  Job { task, element, version: coordinator.version() }
+}
+
+test "the next version waits for the slowest process, or for it to leave" {
+  var coordinator = after_steps(add_email, 1)
+  coordinator.report_version("ann", 2)
+  expect coordinator.advance() == :waiting_for_processes and coordinator.lagging() == ["bo"]
+  expect coordinator.duties(2).to_delete.has("email")
+  expect not coordinator.duties(1).to_delete.has("email")
+
+  coordinator.leave("bo")
+  expect coordinator.duties(1) fails :outdated_version(1)
+  expect coordinator.advance() == :published(3)
+}
+
+test "a backfill can't be started or reported before every process writes the element" {
+  var coordinator = after_steps(add_email, each(0..=2))
+  expect coordinator.jobs().is_empty()
+  expect coordinator.report_covered(
+    job_for(coordinator, :backfill, "email"),
+    KeyRange.all(),
+  ) fails :not_open(_)
+}
+
+test "an element is public only after every key is backfilled and it's validated" {
+  var coordinator = after_steps(add_email, 3)
+  catch_up(edit coordinator)
+  backfill = job_for(coordinator, :backfill, "email")
+  validate = job_for(coordinator, :validate, "email")
+  expect coordinator.jobs() == [backfill]
+
+  coordinator.report_covered(backfill, KeyRange.starting_at("m"))
+  expect coordinator.remaining_keys(backfill) == [KeyRange.between("", "m")]
+  expect coordinator.report_valid(validate) fails :not_open(_)
+  expect coordinator.report_valid(backfill) fails :wrong_task(_)
+  expect coordinator.advance() == :waiting_for_jobs
+
+  coordinator.report_covered(backfill, KeyRange.between("", "m"))
+  expect coordinator.jobs() == [validate] and coordinator.advance() == :waiting_for_jobs
+  expect coordinator.report_covered(validate, KeyRange.all()) fails :wrong_task(_)
+
+  coordinator.report_valid(validate)
+  expect coordinator.jobs() == [job_for(coordinator, :backfill, "by_email")]
+  expect coordinator.advance() == :waiting_for_jobs
+
+  finish_jobs(edit coordinator)
+  expect coordinator.advance() == :published(5)
+  expect coordinator.duties(5).to_read.has_all(Set.of(["email", "by_email"]))
+}
+
+test "a purge waits until no process writes the element, and dependents go first" {
+  var coordinator = after_steps(drop_fax, 3)
+  coordinator.report_version("ann", 4)
+  expect coordinator.stage("fax") == :delete_only and coordinator.jobs().is_empty()
+
+  coordinator.report_version("bo", 4)
+  purge = job_for(coordinator, :purge, "by_fax")
+  expect coordinator.jobs() == [purge] and coordinator.remaining_keys(purge) == [KeyRange.all()]
+  coordinator.report_covered(purge, KeyRange.all())
+  expect coordinator.jobs() == [job_for(coordinator, :purge, "fax")]
+  expect coordinator.advance() == :waiting_for_jobs
+
+  finish_jobs(edit coordinator)
+  expect coordinator.advance() == :published(5) and coordinator.schema().is_empty()
+}
+
+test "the next change waits until every process has finished the last" {
+  var coordinator = after_steps(add_email, 4)
+  expect coordinator.advance() == :waiting_for_processes
+  expect coordinator.begin(drop_fax) fails ChangeInProgress {}
+
+  catch_up(edit coordinator)
+  expect coordinator.advance() == :finished and coordinator.status == :applied
+  expect coordinator.begin(Change { drop: ["email"] }) fails :missing_dependency(_)
+  coordinator.begin(drop_fax)
+  expect coordinator.advance() == :published(6)
+}
+
+test "an empty change finishes without a new version" {
+  var coordinator = after_steps(Change {}, 0)
+  expect coordinator.advance() == :finished and coordinator.version() == 1
 }

@@ -1,0 +1,103 @@
+// The work that has to be done on existing rows: backfills, validations and purges.
+
+part of staged
+
+pub type Task = backfill | validate | purge
+
+// A job lasts for one version, so a late report can't be credited to another attempt. Whoever does
+// it must have joined, and mustn't report a later version until it has stopped working on it.
+pub data Job { task: Task, element: Text, version: Version }
+
+pub type JobError = not_open(Job) | wrong_task(Job)
+
+Job is Shown {
+  fn text(self) -> Text { "{@task.name} {@element} at version {@version}" }
+}
+
+JobError is Shown {
+  fn text(self) -> Text {
+    match self {
+      :not_open(job) => "the job to {job} is over, or can't start yet"
+      :wrong_task(job) => "the job to {job} needs another kind of report"
+    }
+  }
+}
+
+// Returns the jobs that can be done now. They can all run at the same time.
+pub fn Coordinator.jobs(self) -> List<Job> {
+  claim every job in result { @is_open(job) }
+
+  (@unverified.keys() + @unpurged.keys())
+    .flat_map(element => Task.all.map(task => Job { task, element, version: @version() }))
+    .filter(job => @is_open(job))
+}
+
+pub fn Coordinator.is_open(self, job: Job) -> Bool {
+  job.version == @version() and match job.task {
+    :backfill => @can_backfill(job.element)
+    :validate => @can_validate(job.element)
+    :purge => @can_purge(job.element)
+  }
+}
+
+// There's no need to wait for the processes, since one that's behind is at write-only.
+fn Coordinator.can_backfill(self, element: Str) -> Bool {
+  @is_filling()
+    and @unverified.get(element) is some(keys)
+    and not keys.is_empty()
+    and not @plan.dependencies_of(element).any(dependency => @unverified.has(dependency))
+}
+
+fn Coordinator.can_validate(self, element: Str) -> Bool {
+  @is_filling() and @unverified.get(element) is some(keys) and keys.is_empty()
+}
+
+fn Coordinator.is_filling(self) -> Bool { @status is :applying and @phase == :filling_new }
+
+// A process that's behind may still write the element, which would undo the purge.
+fn Coordinator.can_purge(self, element: Str) -> Bool {
+  @unpurged.has(element)
+    and @stage(element) == :delete_only
+    and @fleet.is_caught_up()
+    and not @plan.has_dependent(element, dependent => @unpurged.has(dependent))
+}
+
+// Returns the keys that a backfill or a purge has yet to cover, in order.
+pub fn Coordinator.remaining_keys(self, job: Job) -> List<KeyRange> fails JobError {
+  if not @is_open(job) { fail :not_open(job) }
+  match job.task {
+    :backfill => @unverified[job.element].ranges
+    :purge => @unpurged[job.element].ranges
+    :validate => fail :wrong_task(job)
+  }
+}
+
+// Records that a backfill or a purge has covered these keys. Ranges may come in any order, and may
+// overlap.
+pub fn Coordinator.report_covered(edit self, job: Job, keys: KeyRange) fails JobError {
+  if not @is_open(job) { fail :not_open(job) }
+  match job.task {
+    :backfill => @unverified[job.element].remove(keys)
+    :purge => {
+      @unpurged[job.element].remove(keys)
+      if @unpurged[job.element].is_empty() { _ = @unpurged.swap_remove(job.element) }
+    }
+    :validate => fail :wrong_task(job)
+  }
+}
+
+// Records that an element has passed validation.
+pub fn Coordinator.report_valid(edit self, job: Job) fails JobError {
+  if not @is_open(job) { fail :not_open(job) }
+  if job.task != :validate { fail :wrong_task(job) }
+  _ = @unverified.swap_remove(job.element)
+}
+
+fn all_keys_of(plan: Plan, role: Role) -> Map<Text, KeySet> {
+  var pending = Map<Text, KeySet>()
+  for element, entry in plan.entries {
+    if entry.role == role { pending[element] = KeySet.all() }
+  }
+
+  pending
+}
