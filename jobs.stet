@@ -27,7 +27,8 @@ JobError is Shown {
 pub fn Coordinator.jobs(self) -> List<Job> {
   claim every job in result { @is_open(job) }
 
-  (@unverified.keys() + @unpurged.keys())
+  elements = if @is_filling() { @unverified.keys() } else { @unpurged.keys() }
+  elements
     .flat_map(element => Task.all.map(task => Job { task, element, version: @version() }))
     .filter(job => @is_open(job))
 }

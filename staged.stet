@@ -5,7 +5,7 @@
 
 pub module
 
-part jobs
+part jobs, rollback
 
 import ./fleet { Fleet }
 import ./keyspace { KeySet }
@@ -36,7 +36,7 @@ pub data Duties {
 }
 
 // How the latest change is going. It's `idle` until the first one begins.
-pub type Status = idle | applying | applied
+pub type Status = idle | applying | applied | rolling_back(Cause) | rolled_back(Cause)
 
 pub type Advance = published(Version) | waiting_for_processes | waiting_for_jobs | finished
 
@@ -78,7 +78,7 @@ pub fn Coordinator.stage(self, element: Str) -> Stage { @plan.stage(element, @ph
 pub fn Coordinator.schema(self) -> List<Element> { @plan.public_elements(@phase) }
 
 // Whether a change has begun, and `advance` hasn't yet said that it's finished.
-pub fn Coordinator.is_busy(self) -> Bool { @status is :applying }
+pub fn Coordinator.is_busy(self) -> Bool { @status is :applying | :rolling_back(_) }
 
 // Returns the steps that a change would take, without beginning it.
 pub fn Coordinator.plan(self, change: Change) -> List<Step> fails PlanError | ChangeInProgress {
@@ -107,9 +107,9 @@ pub fn Coordinator.advance(edit self) -> Advance {
   if not @is_busy() { return :finished }
   if not @fleet.is_caught_up() { return :waiting_for_processes }
 
-  next = @phase.toward(@plan.last_phase())
+  next = @phase.toward(@goal())
   if next == @phase {
-    @status = :applied
+    @status = if @status is :rolling_back(cause) { :rolled_back(cause) } else { :applied }
     return :finished
   }
 
@@ -120,11 +120,15 @@ pub fn Coordinator.advance(edit self) -> Advance {
   :published(@version())
 }
 
+fn Coordinator.goal(self) -> Phase {
+  if @is_reversed() { @plan.first_phase() } else { @plan.last_phase() }
+}
+
 fn Coordinator.has_work_before(self, next: Phase) -> Bool {
   match next {
     :switched => not @unverified.is_empty()
-    :changed => not @unpurged.is_empty()
-    :unchanged | :deleting_new | :writing_new | :filling_new | :writing_old | :deleting_old => false
+    :changed | :unchanged => not @unpurged.is_empty()
+    :deleting_new | :writing_new | :filling_new | :writing_old | :deleting_old => false
   }
 }
 

@@ -1,4 +1,7 @@
-import staged { Change, ChangeInProgress, Coordinator, Duties, Element, Job, KeyRange, Task }
+import staged {
+  Cause, Change, ChangeInProgress, Coordinator, Duties, Element, Job, KeyRange, Stage, Task,
+  Violation,
+}
 
 const schema: List<Element> = [
   Element { name: "fax" },
@@ -143,4 +146,96 @@ test "the next change waits until every process has finished the last" {
 test "an empty change finishes without a new version" {
   var coordinator = after_steps(Change {}, 0)
   expect coordinator.advance() == :finished and coordinator.version() == 1
+}
+
+const replace_fax = Change { add: add_email.add, drop: drop_fax.drop }
+
+// Finishes the change, and returns the stages that the element takes from here on.
+fn stages_ahead(edit coordinator: Coordinator, element: Str) -> List<Stage> {
+  var stages = List<Stage>()
+  while coordinator.is_busy() {
+    catch_up(edit coordinator)
+    finish_jobs(edit coordinator)
+    if coordinator.advance() is :published(_) { stages.push(coordinator.stage(element)) }
+  }
+
+  stages
+}
+
+test "a failed validation takes the whole change back through its stages" {
+  var coordinator = after_steps(replace_fax, 3)
+  coordinator.report_covered(job_for(coordinator, :backfill, "email"), KeyRange.all())
+  coordinator.report_invalid(job_for(coordinator, :validate, "email"), "row 7 has no @")
+  cause = Cause.invalid(Violation { element: "email", details: "row 7 has no @" })
+  expect coordinator.status == :rolling_back(cause) and coordinator.jobs().is_empty()
+  expect coordinator.advance() == :waiting_for_processes
+
+  expect stages_ahead(edit coordinator, "by_email") == [:write_only, :delete_only, :absent]
+  expect coordinator.status == :rolled_back(cause) and coordinator.schema() == schema
+  expect coordinator.version() == 7
+}
+
+test "a failure counts even after another worker has passed the element" {
+  var coordinator = after_steps(add_email, 3)
+  job = job_for(coordinator, each(Task.backfill, :validate), "email")
+  finish_jobs(edit coordinator)
+  coordinator.report_invalid(job, "two rows share an address")
+  expect coordinator.status is :rolling_back(_)
+}
+
+test "only a job that checks a new element can fail a change" {
+  var coordinator = after_steps(replace_fax, 3)
+  expect coordinator.report_invalid(job_for(coordinator, :validate, "fax"), "") fails :not_open(_)
+  expect coordinator.report_invalid(job_for(coordinator, :purge, "email"), "") fails :wrong_task(_)
+  expect coordinator.status == :applying
+}
+
+test "a rollback purges what was written before the element is forgotten" {
+  var coordinator = after_steps(add_email, 2)
+  coordinator.roll_back()
+  catch_up(edit coordinator)
+  expect coordinator.advance() == :published(4)
+  coordinator.roll_back()
+  catch_up(edit coordinator)
+  expect coordinator.advance() == :waiting_for_jobs
+  expect coordinator.jobs() == [job_for(coordinator, :purge, "by_email")]
+}
+
+test "a drop can be rolled back while the element is still written" {
+  var coordinator = after_steps(drop_fax, 2)
+  coordinator.roll_back()
+  expect stages_ahead(edit coordinator, "fax") == [:backfill, :public]
+  expect coordinator.status == :rolled_back(:requested)
+}
+
+test "a change that has published nothing is rolled back at once" {
+  var coordinator = after_steps(each(add_email, drop_fax, replace_fax), 0)
+  coordinator.roll_back()
+  expect coordinator.advance() == :finished and coordinator.version() == 1
+  expect coordinator.roll_back() fails :no_change_in_progress
+}
+
+test "a rollback that would lose data is refused" {
+  var coordinator =
+    each(after_steps(drop_fax, 3), after_steps(add_email, 4), after_steps(replace_fax, 4))
+  expect coordinator.roll_back() fails :too_late
+  expect coordinator.status == :applying
+}
+
+test "a second attempt gets no credit for the first one's work" {
+  var coordinator = after_steps(add_email, 3)
+  old_job = job_for(coordinator, :backfill, "email")
+  coordinator.report_covered(old_job, KeyRange.between("", "m"))
+  coordinator.roll_back()
+  _ = stages_ahead(edit coordinator, "email")
+
+  coordinator.begin(add_email)
+  for _ in 0..3 {
+    catch_up(edit coordinator)
+    _ = coordinator.advance()
+  }
+
+  expect coordinator.report_covered(old_job, KeyRange.all()) fails :not_open(_)
+  expect coordinator.report_invalid(old_job, "late") fails :not_open(_)
+  expect coordinator.remaining_keys(job_for(coordinator, :backfill, "email")) == [KeyRange.all()]
 }

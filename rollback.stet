@@ -1,0 +1,50 @@
+// Turning a change around. `advance` then walks back through the phases that it came by.
+
+part of staged
+
+pub data Violation { element: Text, details: Text }
+
+pub type Cause = requested | invalid(Violation)
+
+pub type RollbackError = no_change_in_progress | too_late
+
+RollbackError is Shown {
+  fn text(self) -> Text {
+    match self {
+      :no_change_in_progress => "there's no change in progress to roll back"
+      :too_late => "the change has gone too far to roll back without losing data"
+    }
+  }
+}
+
+// Records that a backfill or a validation found bad data, and rolls the whole change back. This
+// counts even if another worker has finished the job, as long as its version is the latest.
+pub fn Coordinator.report_invalid(edit self, job: Job, details: Str) fails JobError {
+  if job.task == :purge { fail :wrong_task(job) }
+  if job.version != @version() or not @is_filling() or @plan.role(job.element) != :added {
+    fail :not_open(job)
+  }
+
+  @turn_around(:invalid(Violation { element: job.element, details }))
+}
+
+// Rolls back the change in progress. It does nothing if that's already happening.
+pub fn Coordinator.roll_back(edit self) fails RollbackError {
+  if not @is_busy() { fail :no_change_in_progress }
+  if @is_reversed() { return }
+  if not @is_reversible() { fail :too_late }
+  @turn_around(:requested)
+}
+
+// Users may have stored data in a new element once it's public, and an old one has missed writes
+// once it's delete-only.
+fn Coordinator.is_reversible(self) -> Bool {
+  if @plan.has_any(:added) { not @phase.added.is_read } else { @phase.dropped.is_written }
+}
+
+fn Coordinator.is_reversed(self) -> Bool { @status is :rolling_back(_) | :rolled_back(_) }
+
+fn Coordinator.turn_around(edit self, take cause: Cause) {
+  @status = :rolling_back(cause)
+  @unpurged = all_keys_of(@plan, :added)
+}
