@@ -1,0 +1,140 @@
+// Runs a small store whose processes follow their duties and nothing else, in a random order, while
+// changes come and go. It checks the data itself, and knows nothing of stages.
+
+import random
+import staged { Change, Coordinator, Duties, Element, Job, KeyRange }
+
+const row_count = 4
+const field = Element { name: "field" }
+const index = Element { name: "index", depends_on: ["field"] }
+
+// The field is a copy of each row's value, and the index is computed from the stored field.
+data Store {
+  rows: Map<Int, Int> = Map(),
+  field: Map<Int, Int> = Map(),
+  index: Set<(Int, Int)> = Set(),
+}
+
+// Inserts, updates or deletes a row, as one transaction.
+fn Store.write(edit self, duties: Duties, row: Int, value: Int?) {
+  if duties.to_delete.has("index") and @field.get(row) is some(was) {
+    @index.swap_remove((was, row))
+  }
+
+  if duties.to_delete.has("field") { _ = @field.swap_remove(row) }
+  _ = @rows.swap_remove(row)
+
+  new = value else return
+  @rows[row] = new
+  if duties.to_write.has("field") { @field[row] = new }
+  if duties.to_write.has("index") { @index.add((new, row)) }
+}
+
+fn Store.work_on(edit self, job: Job, row: Int) {
+  match (job.task, job.element[..]) {
+    (:backfill, "field") => if @rows.get(row) is some(value) { @field[row] = value }
+    (:backfill, "index") => if @field.get(row) is some(value) { @index.add((value, row)) }
+    (:purge, "field") => _ = @field.swap_remove(row)
+    (:purge, "index") => if @field.get(row) is some(value) { @index.swap_remove((value, row)) }
+    else => {}
+  }
+}
+
+// A process goes on with the job that it has, even once that's over, until it next upgrades.
+data Process { duties: Duties, job: Job? = none }
+
+data World {
+  coordinator: Coordinator,
+  store: Store = Store {},
+  processes: Map<Text, Process> = Map(),
+}
+
+fn World.act(edit self, edit rng: random.Rng) {
+  name = "process {rng.below(3)}"
+  if not @processes.has(name) {
+    @processes[name] = Process { duties: @coordinator.join(name) }
+  }
+
+  edit process = @processes[name]
+  row = rng.below(row_count)
+
+  match rng.below(100) {
+    0..=19 => @store.write(process.duties, row, rng.below(3))
+    20..=24 => @store.write(process.duties, row, none)
+    25..=36 => process = Process { duties: @coordinator.duties(@coordinator.version()) }
+    37..=51 => @coordinator.report_version(name, process.duties.version)
+    52..=61 => {
+      jobs = @coordinator.jobs().filter(job => job.version == process.duties.version)
+      if rng.choice(jobs) is some(job) { process.job = job }
+    }
+    62..=86 => if process.job is some(job) {
+      @store.work_on(job, row)
+      report(edit @coordinator, job, row, is_valid: rng.below(5) > 0) catch :not_open(_) {}
+    }
+    87..=94 => _ = @coordinator.advance()
+    95..=98 => @begin_any_change(edit rng)
+    else => if rng.below(8) == 0 {
+      @coordinator.roll_back() catch :too_late | :no_change_in_progress {}
+    } else {
+      _ = @processes.swap_remove(name)
+      @coordinator.leave(name)
+    }
+  }
+}
+
+fn report(edit coordinator: Coordinator, job: Job, row: Int, is_valid: Bool) {
+  if job.task != :validate {
+    start: List<u8> = if row == 0 { [] } else { [u8(row)] }
+    end: List<u8>? = if row == row_count - 1 { none } else { [u8(row + 1)] }
+    coordinator.report_covered(job, KeyRange { start, end })
+  } else if is_valid {
+    coordinator.report_valid(job)
+  } else {
+    coordinator.report_invalid(job, "bad data")
+  }
+}
+
+fn World.begin_any_change(edit self, edit rng: random.Rng) {
+  if @coordinator.is_busy() { return }
+  is_first = rng.below(2) == 0
+  @coordinator.begin(match @coordinator.schema().size {
+    0 => Change { add: if is_first { [field] } else { [index, field] } }
+    1 => if is_first { Change { add: [index] } } else { Change { drop: ["field"] } }
+    else => Change { drop: if is_first { ["index"] } else { ["field", "index"] } }
+  })
+}
+
+fn World.expect_consistent(self) {
+  whole_index = Set.of(@store.rows.map((row, value) => (value, row)))
+  for _, process in @processes {
+    if process.duties.to_read.has("field") { expect @store.field == @store.rows }
+    if process.duties.to_read.has("index") { expect @store.index == whole_index }
+    if not process.duties.to_delete.has("field") { expect @store.field.is_empty() }
+    if not process.duties.to_delete.has("index") { expect @store.index.is_empty() }
+    expect @processes.all((_, other) => other.duties.version - process.duties.version <= 1)
+  }
+}
+
+// Returns the names of the states that the run got to.
+fn run(seed: u64, actions: Int) -> Set<Text> {
+  var world = World { coordinator: Coordinator.new([]) }, rng = random.new(seed), seen = Set<Text>()
+  for _ in 0..actions {
+    world.act(edit rng)
+    world.expect_consistent()
+    match world.coordinator.status {
+      :applied => seen.add("applied, with {world.coordinator.schema().size}")
+      :rolled_back(:requested) => seen.add("canceled")
+      :rolled_back(:invalid(_)) => seen.add("invalid")
+      :idle | :applying | :rolling_back(_) => {}
+    }
+  }
+
+  seen
+}
+
+test "readers never miss an entry or find a stale one" (seed: u64) { _ = run(seed, 2_000) }
+
+test "a long run adds, drops and rolls back, and stays consistent" {
+  expect run(1, 30_000)
+    == Set.of(["applied, with 0", "applied, with 1", "applied, with 2", "canceled", "invalid"])
+}
