@@ -1,0 +1,202 @@
+// Compares the coordinator with a slow model, which keeps a stage for each element in each version.
+// The model calls nothing of the package's, and rolls back by replaying its versions in reverse.
+
+import random
+import staged { Change, Coordinator, Element, Job, KeyRange, Task }
+
+const names: List<Text> = ["a", "b", "c", "d"]
+const absent = 0
+const delete_only = 1
+const write_only = 2
+const backfill = 3
+const public = 4
+
+// The key space has two halves.
+const halves: List<KeyRange> = [KeyRange { end: ['m'] }, KeyRange { start: ['m'] }]
+
+data Model {
+  version: Int = 1,
+  processes: Map<Text, Int> = Map(),
+  stages: Map<Text, Int> = Map.of(names, name => (name, absent)),
+  depends_on: Map<Text, List<Text>> = Map(),
+  is_busy: Bool = false,
+  is_reversed: Bool = false,
+  added: List<Text> = [],
+  // The versions that this change has left, and those that it has yet to publish.
+  behind: List<Map<Text, Int>> = [],
+  ahead: List<Map<Text, Int>> = [],
+  covered: Set<(Job, Int)> = Set(),
+  valid: Set<Text> = Set(),
+}
+
+fn Model.begin(edit self, change: Change) -> Bool {
+  added = change.add.map(element => element.name)
+  if @is_busy or added.any(name => @stages[name] != absent) { return false }
+  if change.drop.any(name => @stages[name] != public) { return false }
+
+  var depends_on = copy @depends_on
+  for element in change.add { depends_on[element.name] = element.depends_on }
+  after =
+    names.filter(name => added.has(name) or (@stages[name] == public and not change.drop.has(name)))
+
+  // Every element can be built in some order unless a dependency is missing or on a cycle.
+  var built = List<Text>()
+  for _ in names {
+    built = after.filter(name => depends_on[name].all(other => built.has(other)))
+  }
+
+  if built != after { return false }
+
+  var ahead = List<Map<Text, Int>>(), stages = copy @stages
+  while added.any(name => stages[name] != public)
+      or change.drop.any(name => stages[name] != absent) {
+    for name in added { stages[name] = min(stages[name] + 1, public) }
+    if added.all(name => stages[name] == public) {
+      for name in change.drop { stages[name] -= 1 }
+    }
+
+    ahead.push(stages)
+  }
+
+  self = Model {
+    version: @version,
+    processes: @processes,
+    stages: @stages,
+    depends_on,
+    is_busy: true,
+    added,
+    ahead,
+  }
+
+  true
+}
+
+fn Model.is_caught_up(self) -> Bool { @processes.all((_, version) => version == @version) }
+
+fn Model.job(self, task: Task, element: Str) -> Job { Job { task, element, version: @version } }
+
+fn Model.is_covered(self, task: Task, name: Str) -> Bool {
+  [0, 1].all(half => @covered.has((@job(task, name), half)))
+}
+
+fn Model.is_checked(self, name: Text) -> Bool {
+  @added.has(name) and @stages[name] == backfill and not @is_reversed
+}
+
+fn Model.needs_filling(self, name: Text) -> Bool { @is_checked(name) and not @valid.has(name) }
+
+fn Model.needs_purging(self, name: Text) -> Bool {
+  @stages[name] == delete_only and @ahead[0][name] == absent and not @is_covered(:purge, name)
+}
+
+fn Model.jobs(self) -> List<Job> {
+  var jobs = List<Job>()
+  for name in names {
+    if @needs_filling(name) and not @depends_on[name].any(other => @needs_filling(other)) {
+      jobs.push(@job(if @is_covered(:backfill, name) { :validate } else { :backfill }, name))
+    }
+
+    is_needed = names.any(other => @needs_purging(other) and @depends_on[other].has(name))
+    if @needs_purging(name) and @is_caught_up() and not is_needed { jobs.push(@job(:purge, name)) }
+  }
+
+  jobs
+}
+
+fn Model.advance(edit self) -> staged.Advance {
+  if not @is_caught_up() { return :waiting_for_processes }
+  if names.any(name => @needs_filling(name) or @needs_purging(name)) { return :waiting_for_jobs }
+  if @ahead.is_empty() {
+    @is_busy = false
+    return :finished
+  }
+
+  @behind.push(@stages)
+  @stages = @ahead.remove(0)
+  @version += 1
+  :published(@version)
+}
+
+fn Model.roll_back(edit self) -> Bool {
+  if not @is_busy or @is_reversed { return @is_busy }
+  is_lossy = names.any(name => if @added.has(name) {
+    @stages[name] == public
+  } else {
+    @stages[name] < write_only and @behind.any(stages => stages[name] == public)
+  })
+
+  if is_lossy { return false }
+  @is_reversed = true
+  @ahead = @behind.reversed()
+  true
+}
+
+fn some_names(edit rng: random.Rng, one_in: Int) -> List<Text> {
+  names.filter(_ => rng.below(one_in) == 0)
+}
+
+// Makes one call, which may well be wrong, on both sides, and compares the answers.
+fn call_both(edit real: Coordinator, edit model: Model, edit rng: random.Rng) {
+  process = "process {rng.below(3)}"
+  version = model.version + [0, 0, 0, 0, 0, 0, -1, -2, 1][rng.below(9)]
+  stray = Job {
+    task: Task.all[rng.below(3)],
+    element: names[rng.below(4)],
+    version: max(version, 1),
+  }
+
+  job = if rng.below(2) == 0 { stray } else { rng.choice(model.jobs()) else stray }
+  is_open = model.jobs().has(job)
+
+  match rng.below(100) {
+    0..=4 => {
+      expect (real.join(process) succeeds) == not model.processes.has(process)
+      _ = model.processes.get_or_insert(process, model.version)
+    }
+    5..=6 => {
+      real.leave(process)
+      _ = model.processes.swap_remove(process)
+    }
+    7..=31 => {
+      is_fair = model.processes.get(process) is some(was) and was <= version <= model.version
+      expect (real.report_version(process, version) succeeds) == is_fair
+      if is_fair { model.processes[process] = version }
+    }
+    32..=51 => expect real.advance() == model.advance()
+    52..=66 => {
+      half = rng.below(2)
+      is_fair = is_open and job.task != :validate
+      expect (real.report_covered(job, halves[half]) succeeds) == is_fair
+      if is_fair { model.covered.add((job, half)) }
+    }
+    67..=74 => {
+      is_fair = is_open and job.task == :validate
+      expect (real.report_valid(job) succeeds) == is_fair
+      if is_fair { model.valid.add(job.element) }
+    }
+    75 => {
+      is_fair =
+        job.task != :purge and job.version == model.version and model.is_checked(job.element)
+      expect (real.report_invalid(job, "bad") succeeds) == is_fair
+      if is_fair { expect model.roll_back() }
+    }
+    76 => expect (real.roll_back() succeeds) == model.roll_back()
+    else => {
+      add = some_names(edit rng, 3)
+        .map(name => Element { name, depends_on: some_names(edit rng, 4) })
+      change = Change { add, drop: some_names(edit rng, 4) }
+      expect (real.begin(change) succeeds) == model.begin(change)
+    }
+  }
+}
+
+test "the coordinator agrees with the model" (seed: u64) {
+  var real = Coordinator.new([]), model = Model {}, rng = random.new(seed)
+  for _ in 0..1_500 {
+    call_both(edit real, edit model, edit rng)
+    expect real.version() == model.version and real.is_busy() == model.is_busy
+    expect names.all(name => Int(real.stage(name)) == model.stages[name])
+    expect real.jobs().sorted_by(job => job.element[..]) == model.jobs()
+    expect model.processes.all((process, version) => real.version_of(process) == version)
+  }
+}
