@@ -37,12 +37,6 @@ pub fn KeySet.all() -> KeySet {
   KeySet { ranges: [KeyRange.all()] }
 }
 
-pub fn KeySet.empty() -> KeySet {
-  claim result.is_empty()
-
-  KeySet { ranges: [] }
-}
-
 pub spec fn KeySet.has(self, key: [u8]) -> Bool {
   any range in @ranges { range.has(key) }
 }
