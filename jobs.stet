@@ -95,6 +95,9 @@ pub fn Coordinator.report_valid(edit self, job: Job) fails JobError {
 }
 
 fn all_keys_of(plan: Plan, role: Role) -> Map<Text, KeySet> {
+  claim every element: Text { result.has(element) == (plan.role(element) == role) }
+  claim every _, keys in result { keys == KeySet.all() }
+
   var pending = Map<Text, KeySet>()
   for element, entry in plan.entries {
     if entry.role == role { pending[element] = KeySet.all() }

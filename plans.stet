@@ -79,30 +79,90 @@ fn supports(entries: Map<Text, Entry>, name: Str, dependent: Role) -> Bool {
 }
 
 pub fn Plan.new(schema: [Element], change: Change) -> Plan fails PlanError {
+  claim if succeeds {
+    every name: Text {
+      result.role(name)
+        == if declares(change.add, name) {
+          some(Role.added)
+        } else if change.drop.has(name) {
+          some(Role.dropped)
+        } else if declares(schema, name) {
+          some(Role.kept)
+        } else {
+          none
+        }
+    }
+  }
+
+  claim if succeeds {
+    every name in change.drop { declares(schema, name) }
+  }
+
+  claim if succeeds {
+    every element in change.add { not declares(schema, element.name) }
+  }
+
   var entries = Map<Text, Entry>()
   declare(edit entries, schema, :kept)
-  for name in change.drop {
+  for at, name in change.drop {
+    invariant every other: Text { entries.has(other) == declares(schema, other) }
+    invariant every other in change.drop[..at] { entries.has(other) }
+    invariant every other, entry in entries {
+      entry.role == if change.drop[..at].has(other) { Role.dropped } else { Role.kept }
+    }
+
     edit entry = entries.get(name) else fail :unknown_element(name)
     entry.role = :dropped
   }
 
   declare(edit entries, change.add, :added)
-  for element, entry in entries {
-    for needs in entry.depends_on {
-      if not supports(entries, needs, entry.role) {
-        fail :missing_dependency(Dependency { element, needs })
-      }
-    }
-  }
-
+  check_dependencies(entries)
   if dependency_order(entries) is :cycle(names) { fail :dependency_cycle(names) }
   Plan { dependents: find_dependents(entries), entries }
 }
 
 fn declare(edit entries: Map<Text, Entry>, elements: [Element], role: Role) fails PlanError {
-  for element in elements {
+  claim if succeeds { is_declared(old entries, entries, elements, role) }
+
+  for at, element in elements {
+    invariant is_declared(old entries, entries, elements[..at], role)
+
     if entries.has(element.name) { fail :duplicate_element(element.name) }
     entries[element.name] = Entry { role, depends_on: element.depends_on }
+  }
+}
+
+pub spec fn declares(elements: [Element], name: Str) -> Bool {
+  any element in elements { element.name == name }
+}
+
+// The elements are new, have this role, and are all that has changed.
+spec fn is_declared(
+  before: Map<Text, Entry>,
+  after: Map<Text, Entry>,
+  elements: [Element],
+  role: Role,
+) -> Bool {
+  (every element in elements {
+    not before.has(element.name) and after.get(element.name)?.role == role
+  })
+    and every name: Text {
+      declares(elements, name) or after.get(name) == before.get(name)
+    }
+}
+
+fn check_dependencies(entries: Map<Text, Entry>) fails PlanError {
+  claim if succeeds {
+    every _, entry in entries {
+      every name in entry.depends_on { supports(entries, name, entry.role) }
+    }
+  }
+
+  for element, entry in entries {
+    if entry.depends_on.first_where(name => not supports(entries, name, entry.role))
+        is some(needs) {
+      fail :missing_dependency(Dependency { element, needs })
+    }
   }
 }
 
@@ -133,6 +193,8 @@ pub fn Plan.stage(self, element: Str, phase: Phase) -> Stage {
 }
 
 pub fn Plan.public_elements(self, phase: Phase) -> List<Element> {
+  claim every name: Text { declares(result, name) == (@stage(name, phase) == :public) }
+
   var elements = List<Element>()
   for name, entry in @entries {
     if phase.stage(entry.role) == :public {

@@ -20,6 +20,9 @@ RollbackError is Shown {
 // Records that a backfill or a validation found bad data, and rolls the whole change back. This
 // counts even if another worker has finished the job, as long as its version is the latest.
 pub fn Coordinator.report_invalid(edit self, job: Job, details: Str) fails JobError {
+  claim if (old self).is_open(job) and job.task != :purge { succeeds }
+  claim if succeeds { @status is :rolling_back(_) } else { identical(self, old self) }
+
   if job.task == :purge { fail :wrong_task(job) }
   if job.version != @version() or not @is_filling() or @plan.role(job.element) != :added {
     fail :not_open(job)
@@ -30,6 +33,9 @@ pub fn Coordinator.report_invalid(edit self, job: Job, details: Str) fails JobEr
 
 // Rolls back the change in progress. It does nothing if that's already happening.
 pub fn Coordinator.roll_back(edit self) fails RollbackError {
+  claim if succeeds { @status is :rolling_back(_) } else { identical(self, old self) }
+  claim succeeds == ((old self).is_busy() and not (old self).would_lose_data())
+
   if not @is_busy() { fail :no_change_in_progress }
   if @is_reversed() { return }
   if not @is_reversible() { fail :too_late }
@@ -38,6 +44,16 @@ pub fn Coordinator.roll_back(edit self) fails RollbackError {
 
 // Users may have stored data in a new element once it's public, and an old one has missed writes
 // once it's delete-only.
+internal spec fn Coordinator.would_lose_data(self) -> Bool {
+  any element, _ in @plan.entries {
+    if @starting_stage(element) == :absent {
+      @stage(element).is_read
+    } else {
+      not @stage(element).is_written
+    }
+  }
+}
+
 fn Coordinator.is_reversible(self) -> Bool {
   if @plan.has_any(:added) { not @phase.added.is_read } else { @phase.dropped.is_written }
 }
@@ -45,6 +61,8 @@ fn Coordinator.is_reversible(self) -> Bool {
 fn Coordinator.is_reversed(self) -> Bool { @status is :rolling_back(_) | :rolled_back(_) }
 
 fn Coordinator.turn_around(edit self, take cause: Cause) {
+  proved require @status is :applying and @is_reversible()
+
   @status = :rolling_back(cause)
   @unpurged = all_keys_of(@plan, :added)
 }

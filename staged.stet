@@ -59,7 +59,23 @@ pub type Coordinator {
   unpurged: Map<Text, KeySet> = Map(),
 }
   claim -1 <= Int(@phase) - Int(@previous) <= 1
-  claim @is_busy() or @fleet.is_caught_up()
+  claim Int(@plan.first_phase()) <= Int(@phase) <= Int(@plan.last_phase())
+  claim @is_busy() or (@fleet.is_caught_up() and @phase == @goal())
+  claim not @is_reversed() or @is_reversible()
+  claim not @phase.added.is_read or @unverified.is_empty()
+  claim every element, _ in @unverified { @plan.role(element) == :added }
+  claim every element, _ in @unpurged { @plan.role(element) == @leaving_role() }
+  claim every pub method except [begin] { identical(@plan, old @plan) }
+  // A process can keep the duties that it was given for as long as it runs their version.
+  claim every pub method {
+    every version: Int {
+      if (old self).is_in_use(version) and @is_in_use(version) {
+        every element: Text {
+          @stage_in(version, element) == (old self).stage_in(version, element)
+        }
+      }
+    }
+  }
 
 // Starts at version 1, with the elements that are already public.
 pub fn Coordinator.new(schema: [Element]) -> Coordinator fails PlanError {
@@ -87,6 +103,21 @@ pub fn Coordinator.plan(self, change: Change) -> List<Step> fails PlanError | Ch
 
 // Begins a change. No process is affected until `advance` publishes its first version.
 pub fn Coordinator.begin(edit self, change: Change) fails PlanError | ChangeInProgress {
+  claim if fails { identical(self, old self) }
+  claim if succeeds {
+    every element: Text {
+      @starting_stage(element) == (old self).stage(element)
+        and @final_stage(element)
+          == if plans.declares(change.add, element) {
+            Stage.public
+          } else if change.drop.has(element) {
+            Stage.absent
+          } else {
+            (old self).stage(element)
+          }
+    }
+  }
+
   plan = @plan_for(change)
   @status = :applying
   @phase = plan.first_phase()
@@ -104,6 +135,24 @@ fn Coordinator.plan_for(self, change: Change) -> Plan fails PlanError | ChangeIn
 // Publishes the next version if that's safe, and otherwise says what it's waiting for. A change is
 // finished once every process runs its last version.
 pub fn Coordinator.advance(edit self) -> Advance {
+  // No process is left behind, and no stage is skipped.
+  claim @version() == (old self).version() + Int(result is :published(_))
+  claim every process: Text { @version_of(process) == (old self).version_of(process) }
+  claim every element: Text {
+    stages.are_adjacent(@stage(element), (old self).stage(element))
+  }
+
+  // A rollback takes each element one stage back toward where it started, in every version.
+  claim if @is_reversed() and result is :published(_) {
+    every element: Text {
+      Int(@stage(element)) - Int((old self).stage(element))
+        == (Int(@starting_stage(element)) - Int((old self).stage(element))).sign()
+    }
+  }
+
+  claim (result is :waiting_for_processes) == not (old @fleet).is_caught_up()
+  claim (result is :finished) == not @is_busy()
+
   if not @is_busy() { return :finished }
   if not @fleet.is_caught_up() { return :waiting_for_processes }
 
@@ -122,6 +171,10 @@ pub fn Coordinator.advance(edit self) -> Advance {
 
 fn Coordinator.goal(self) -> Phase {
   if @is_reversed() { @plan.first_phase() } else { @plan.last_phase() }
+}
+
+fn Coordinator.leaving_role(self) -> Role {
+  if @is_reversed() { :added } else { :dropped }
 }
 
 fn Coordinator.has_work_before(self, next: Phase) -> Bool {
@@ -187,4 +240,13 @@ fn Coordinator.phase_of(self, version: Int) -> Phase {
 
 internal spec fn Coordinator.stage_in(self, version: Int, element: Str) -> Stage {
   @plan.stage(element, @phase_of(version))
+}
+
+// An element's stage before the latest change, and the one that the change would leave it in.
+internal spec fn Coordinator.starting_stage(self, element: Str) -> Stage {
+  @plan.stage(element, :unchanged)
+}
+
+internal spec fn Coordinator.final_stage(self, element: Str) -> Stage {
+  @plan.stage(element, :changed)
 }
