@@ -76,6 +76,22 @@ pub fn Coordinator.remaining_keys(self, job: Job) -> List<KeyRange> fails JobErr
 // Records that a backfill or a purge has covered these keys. Ranges may come in any order, and may
 // overlap.
 pub fn Coordinator.report_covered(edit self, job: Job, keys: KeyRange) fails JobError {
+  claim succeeds == ((old self).is_open(job) and job.task != :validate)
+  claim if fails { identical(self, old self) }
+  claim every element: Text {
+    @counts_as_valid(element) == (old self).counts_as_valid(element)
+  }
+
+  claim every element: Text {
+    every key: List<u8> {
+      spec is_covered = succeeds and element == job.element and keys.has(key)
+      @counts_as_filled(element, key)
+          == ((old self).counts_as_filled(element, key) or (is_covered and job.task == :backfill))
+        and @counts_as_purged(element, key)
+          == ((old self).counts_as_purged(element, key) or (is_covered and job.task == :purge))
+    }
+  }
+
   if not @is_open(job) { fail :not_open(job) }
   match job.task {
     :backfill => @unverified[job.element].remove(keys)
@@ -89,6 +105,19 @@ pub fn Coordinator.report_covered(edit self, job: Job, keys: KeyRange) fails Job
 
 // Records that an element has passed validation.
 pub fn Coordinator.report_valid(edit self, job: Job) fails JobError {
+  claim succeeds == ((old self).is_open(job) and job.task == :validate)
+  claim if fails { identical(self, old self) }
+  claim if succeeds {
+    every key: List<u8> { (old self).counts_as_filled(job.element, key) }
+  }
+
+  claim every element: Text {
+    @counts_as_valid(element)
+      == ((old self).counts_as_valid(element) or (succeeds and element == job.element))
+  }
+
+  claim covers_no_more(old self, self)
+
   if not @is_open(job) { fail :not_open(job) }
   if job.task != :validate { fail :wrong_task(job) }
   _ = @unverified.swap_remove(job.element)
@@ -104,4 +133,47 @@ fn all_keys_of(plan: Plan, role: Role) -> Map<Text, KeySet> {
   }
 
   pending
+}
+
+// Whether the coordinator would let this key of the element be read with no further backfill.
+internal spec fn Coordinator.counts_as_filled(self, element: Str, key: [u8]) -> Bool {
+  if @plan.role(element) == :added {
+    not @is_reversed() and not is_pending(@unverified, element, key)
+  } else {
+    @stage(element).is_written
+  }
+}
+
+// Whether it would let the element be read with no further validation.
+internal spec fn Coordinator.counts_as_valid(self, element: Str) -> Bool {
+  if @plan.role(element) == :added {
+    not @is_reversed() and not @unverified.has(element)
+  } else {
+    @stage(element).is_written
+  }
+}
+
+// Whether it would forget the element with no further purge of this key.
+internal spec fn Coordinator.counts_as_purged(self, element: Str, key: [u8]) -> Bool {
+  @stage(element) == :absent
+    or (@plan.role(element) == @leaving_role() and not is_pending(@unpurged, element, key))
+}
+
+spec fn covers_no_more(before: Coordinator, after: Coordinator) -> Bool {
+  every element: Text {
+    every key: List<u8> {
+      (before.counts_as_filled(element, key) or not after.counts_as_filled(element, key))
+        and (before.counts_as_purged(element, key) or not after.counts_as_purged(element, key))
+    }
+  }
+}
+
+spec fn gains_nothing(before: Coordinator, after: Coordinator) -> Bool {
+  covers_no_more(before, after) and every element: Text {
+    before.counts_as_valid(element) or not after.counts_as_valid(element)
+  }
+}
+
+spec fn is_pending(pending: Map<Text, KeySet>, element: Str, key: [u8]) -> Bool {
+  pending.get(element) is some(keys) and keys.has(key)
 }

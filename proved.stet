@@ -1,6 +1,6 @@
 // Laws that relate several calls. This file is only here for its proofs, and users can't import it.
 
-import ./staged { Coordinator, Job }
+import ./staged { Change, Coordinator, Element, Job, KeyRange }
 
 pub proof fn processes_are_at_most_one_version_apart(coordinator: Coordinator, a: Text, b: Text) {
   claim if coordinator.version_of(a) is some(mine) and coordinator.version_of(b) is some(other) {
@@ -48,4 +48,109 @@ pub proof fn a_change_ends_whole_or_undone(coordinator: Coordinator, element: Te
 
 pub proof fn a_rollback_loses_no_data(coordinator: Coordinator) {
   claim if coordinator.status is :rolling_back(_) { not coordinator.would_lose_data() }
+}
+
+// The remaining laws follow one key of one element through any series of calls, which may span many
+// changes and rollbacks. They keep their own record of the reports that were accepted.
+
+pub type Call =
+  | begin(Change)
+  | advance
+  | roll_back
+  | join(Text)
+  | leave(Text)
+  | report_version(Text, Int)
+  | report_covered(Job, KeyRange)
+  | report_valid(Job)
+  | report_invalid(Job, Text)
+
+// Returns whether the call was accepted.
+inline fn make(edit coordinator: Coordinator, call: Call) -> Bool {
+  match call {
+    :begin(change) => coordinator.begin(change)
+    :advance => _ = coordinator.advance()
+    :roll_back => coordinator.roll_back()
+    :join(process) => _ = coordinator.join(process)
+    :leave(process) => coordinator.leave(process)
+    :report_version(process, version) => coordinator.report_version(process, version)
+    :report_covered(job, keys) => coordinator.report_covered(job, keys)
+    :report_valid(job) => coordinator.report_valid(job)
+    :report_invalid(job, details) => coordinator.report_invalid(job, details)
+  } catch _ {
+    return false
+  }
+
+  true
+}
+
+fn covers(call: Call, task: staged.Task, element: Str, key: [u8]) -> Bool {
+  call is :report_covered(job, keys)
+    and job.task == task
+    and job.element == element
+    and keys.has(key)
+}
+
+// An element is readable only if the key was backfilled, then the element was validated, and it has
+// been written ever since. One that's in the first schema starts out that way.
+pub fn nothing_is_read_before_its_backfill(
+  schema: [Element],
+  calls: [Call],
+  element: Text,
+  key: List<u8>,
+) -> Bool {
+  claim if succeeds { result }
+
+  var coordinator = Coordinator.new(schema)
+  var is_filled = schema.any(each => each.name == element)
+  var is_valid = is_filled
+  for call in calls {
+    invariant is_filled or not coordinator.counts_as_filled(element, key)
+    invariant coordinator.stage(element).is_written
+      or not coordinator.counts_as_filled(element, key)
+    invariant is_valid or not coordinator.counts_as_valid(element)
+
+    if make(edit coordinator, call) {
+      if covers(call, :backfill, element, key) { is_filled = true }
+      if call is :report_valid(job) and job.element == element { is_valid = is_filled }
+    }
+
+    if not coordinator.stage(element).is_written {
+      is_filled = false
+      is_valid = false
+    }
+
+    if coordinator.stage(element).is_read and not is_valid { return false }
+  }
+
+  true
+}
+
+// An element is absent only if the key was purged after the last version that wrote it was retired.
+pub fn nothing_is_forgotten_before_its_purge(
+  schema: [Element],
+  calls: [Call],
+  element: Text,
+  key: List<u8>,
+) -> Bool {
+  claim if succeeds { result }
+
+  var coordinator = Coordinator.new(schema)
+  var may_have_data = schema.any(each => each.name == element)
+  for call in calls {
+    invariant not may_have_data or not coordinator.counts_as_purged(element, key)
+    invariant not coordinator.counts_as_purged(element, key)
+      or not is_written_anywhere(coordinator, element)
+
+    if make(edit coordinator, call) and covers(call, :purge, element, key) { may_have_data = false }
+    if is_written_anywhere(coordinator, element) { may_have_data = true }
+    if coordinator.stage(element) == :absent and may_have_data { return false }
+  }
+
+  true
+}
+
+fn is_written_anywhere(coordinator: Coordinator, element: Str) -> Bool {
+  before = coordinator.version() - 1
+  coordinator.stage(element).is_written
+    or (coordinator.is_in_use(before) and coordinator.stage_in(before, element).is_written)
 }

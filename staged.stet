@@ -66,6 +66,8 @@ pub type Coordinator {
   claim every element, _ in @unverified { @plan.role(element) == :added }
   claim every element, _ in @unpurged { @plan.role(element) == @leaving_role() }
   claim every pub method except [begin] { identical(@plan, old @plan) }
+  // Only a report can count toward an element's progress.
+  claim every pub method except [report_covered, report_valid] { gains_nothing(old self, self) }
   // A process can keep the duties that it was given for as long as it runs their version.
   claim every pub method {
     every version: Int {
@@ -79,6 +81,17 @@ pub type Coordinator {
 
 // Starts at version 1, with the elements that are already public.
 pub fn Coordinator.new(schema: [Element]) -> Coordinator fails PlanError {
+  claim if succeeds {
+    every element: Text {
+      result.stage(element)
+        == (if plans.declares(schema, element) { Stage.public } else { Stage.absent })
+    }
+  }
+
+  claim if succeeds {
+    result.status is :idle and not result.plan.has_any(:added) and not result.plan.has_any(:dropped)
+  }
+
   plan = Plan.new(schema, Change {})
   phase = plan.first_phase()
   Coordinator { fleet: Fleet.new(), plan, phase, previous: phase }
@@ -220,8 +233,8 @@ pub fn Coordinator.duties(self, version: Int) -> Duties fails ProcessError {
   if not @is_in_use(version) { fail :outdated_version(version) }
 
   var duties = Duties { version }
-  for element, entry in @plan.entries {
-    stage = @phase_of(version).stage(entry.role)
+  for element, _ in @plan.entries {
+    stage = @stage_in(version, element)
     if stage.is_read { duties.to_read.add(element) }
     if stage.is_written { duties.to_write.add(element) }
     if stage.is_deleted { duties.to_delete.add(element) }
@@ -234,12 +247,8 @@ internal fn Coordinator.is_in_use(self, version: Int) -> Bool {
   version == @version() or (version == @version() - 1 and not @fleet.is_caught_up())
 }
 
-fn Coordinator.phase_of(self, version: Int) -> Phase {
-  if version == @version() { @phase } else { @previous }
-}
-
-internal spec fn Coordinator.stage_in(self, version: Int, element: Str) -> Stage {
-  @plan.stage(element, @phase_of(version))
+internal fn Coordinator.stage_in(self, version: Int, element: Str) -> Stage {
+  @plan.stage(element, if version == @version() { @phase } else { @previous })
 }
 
 // An element's stage before the latest change, and the one that the change would leave it in.
