@@ -1,5 +1,7 @@
 // The running processes, and the version that each of them runs.
 
+import json { Json }
+
 pub type Version = Int where it >= 1
 
 pub type ProcessError =
@@ -26,6 +28,8 @@ pub type Fleet {
   pub readonly behind: Set<Text> = Set(),
 }
   claim every process in @behind { @latest > 1 and not @current.has(process) }
+
+pub Fleet is Json
 
 pub fn Fleet.new() -> Fleet { Fleet {} }
 

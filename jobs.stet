@@ -6,7 +6,7 @@ pub type Task = backfill | validate | purge
 
 // A job lasts for one version, so a late report can't be credited to another attempt. Whoever does
 // it must have joined, and mustn't report a later version until it has stopped working on it.
-pub data Job { task: Task, element: Text, version: Version }
+pub data Job is Json { task: Task, element: Text, version: Version }
 
 pub type JobError = not_open(Job) | wrong_task(Job)
 
@@ -138,7 +138,7 @@ fn all_keys_of(plan: Plan, role: Role) -> Map<Text, KeySet> {
 // Whether the coordinator would let this key of the element be read with no further backfill.
 internal spec fn Coordinator.counts_as_filled(self, element: Str, key: [u8]) -> Bool {
   if @plan.role(element) == :added {
-    not @is_reversed() and not is_pending(@unverified, element, key)
+    not @status.is_reversed() and not is_pending(@unverified, element, key)
   } else {
     @stage(element).is_written
   }
@@ -147,7 +147,7 @@ internal spec fn Coordinator.counts_as_filled(self, element: Str, key: [u8]) -> 
 // Whether it would let the element be read with no further validation.
 internal spec fn Coordinator.counts_as_valid(self, element: Str) -> Bool {
   if @plan.role(element) == :added {
-    not @is_reversed() and not @unverified.has(element)
+    not @status.is_reversed() and not @unverified.has(element)
   } else {
     @stage(element).is_written
   }
@@ -156,7 +156,7 @@ internal spec fn Coordinator.counts_as_valid(self, element: Str) -> Bool {
 // Whether it would forget the element with no further purge of this key.
 internal spec fn Coordinator.counts_as_purged(self, element: Str, key: [u8]) -> Bool {
   @stage(element) == :absent
-    or (@plan.role(element) == @leaving_role() and not is_pending(@unpurged, element, key))
+    or (@plan.role(element) == @status.leaving_role() and not is_pending(@unpurged, element, key))
 }
 
 spec fn covers_no_more(before: Coordinator, after: Coordinator) -> Bool {

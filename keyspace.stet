@@ -3,8 +3,10 @@
 // A key is any string of bytes, in the order that a sorted store keeps them. The key space has no
 // declared bounds, so a row that's inserted while a change runs can't fall outside it.
 
+import json { Json }
+
 // The keys from `start` up to but not including `end`. With no end, it includes all later keys.
-pub data KeyRange { start: List<u8> = [], end: List<u8>? = none }
+pub data KeyRange is Json { start: List<u8> = [], end: List<u8>? = none }
 
 pub fn KeyRange.all() -> KeyRange { KeyRange {} }
 
@@ -26,9 +28,9 @@ fn KeyRange.ends_by(self, key: [u8]) -> Bool { @end is some(end) and end <= key 
 // The ranges are in order and don't overlap, so a report finds its place by binary search.
 pub type KeySet { pub readonly ranges: List<KeyRange> }
   claim every range in @ranges { not range.is_empty() }
-  claim every j in 0..@ranges.size {
-    every i in 0..j { @ranges[i].ends_by(@ranges[j].start) }
-  }
+  claim every i in 1..@ranges.size { @ranges[i - 1].ends_by(@ranges[i].start) }
+
+pub KeySet is Json
 
 pub fn KeySet.all() -> KeySet {
   claim not result.is_empty()
@@ -50,6 +52,7 @@ pub fn KeySet.is_empty(self) -> Bool {
 pub fn KeySet.remove(edit self, done: KeyRange) {
   claim every key: List<u8> { @has(key) == ((old self).has(key) and not done.has(key)) }
 
+  proof ranges_are_apart(self)
   if done.is_empty() { return }
   first = @ranges.partition_point(range => range.ends_by(done.start))
   after = @ranges.partition_point(range => not done.ends_by(range.start))
@@ -66,4 +69,11 @@ pub fn KeySet.remove(edit self, done: KeyRange) {
   }
 
   @ranges.replace_range(first, after, rest)
+}
+
+// The type's claim only compares neighbors, so that a saved set can be checked in one pass.
+proof fn ranges_are_apart(keys: KeySet) {
+  claim every j in 0..keys.ranges.size {
+    every i in 0..j { keys.ranges[i].ends_by(keys.ranges[j].start) }
+  }
 }

@@ -1,13 +1,14 @@
 // Checks a change against the schema, and says which stage each element has in each phase of it.
 
 import graph
+import json { Json }
 import ./stages { Stage }
 
 // An index, a field, a constraint or anything else that processes have to keep up to date. It
 // depends on the elements that it's computed from.
 pub data Element { name: Text, depends_on: List<Text> = [] }
 
-pub data Change { add: List<Element> = [], drop: List<Text> = [] }
+pub data Change is Json { add: List<Element> = [], drop: List<Text> = [] }
 
 pub type PlanError =
   | duplicate_element(Text)
@@ -68,6 +69,8 @@ pub type Plan { pub readonly entries: Map<Text, Entry>, dependents: Map<Text, Se
   claim every name, entry in @entries {
     every dependency in entry.depends_on { is_linked(@dependents, dependency, name) }
   }
+
+pub Plan is Json
 
 fn is_linked(dependents: Map<Text, Set<Text>>, dependency: Str, dependent: Str) -> Bool {
   dependents.get(dependency) is some(names) and names.has(dependent)
@@ -232,6 +235,10 @@ pub fn Plan.first_phase(self) -> Phase {
 
 pub fn Plan.last_phase(self) -> Phase {
   if @has_any(:dropped) { :changed } else if @has_any(:added) { :switched } else { :filling_new }
+}
+
+pub fn Plan.is_reversible(self, phase: Phase) -> Bool {
+  if @has_any(:added) { not phase.added.is_read } else { phase.dropped.is_written }
 }
 
 pub proof fn no_element_is_ahead_of_a_dependency(plan: Plan, phase: Phase) {

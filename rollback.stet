@@ -37,8 +37,8 @@ pub fn Coordinator.roll_back(edit self) fails RollbackError {
   claim succeeds == ((old self).is_busy() and not (old self).would_lose_data())
 
   if not @is_busy() { fail :no_change_in_progress }
-  if @is_reversed() { return }
-  if not @is_reversible() { fail :too_late }
+  if @status.is_reversed() { return }
+  if not @plan.is_reversible(@phase) { fail :too_late }
   @turn_around(:requested)
 }
 
@@ -54,14 +54,8 @@ internal spec fn Coordinator.would_lose_data(self) -> Bool {
   }
 }
 
-fn Coordinator.is_reversible(self) -> Bool {
-  if @plan.has_any(:added) { not @phase.added.is_read } else { @phase.dropped.is_written }
-}
-
-fn Coordinator.is_reversed(self) -> Bool { @status is :rolling_back(_) | :rolled_back(_) }
-
 fn Coordinator.turn_around(edit self, take cause: Cause) {
-  proved require @status is :applying and @is_reversible()
+  proved require @status is :applying and @plan.is_reversible(@phase)
 
   @status = :rolling_back(cause)
   @unpurged = all_keys_of(@plan, :added)

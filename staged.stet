@@ -7,6 +7,7 @@ pub module
 
 part jobs, rollback
 
+import json { Json }
 import ./fleet { Fleet }
 import ./keyspace { KeySet }
 import ./plans { Phase, Plan, Role }
@@ -25,7 +26,7 @@ pub type Step = steps.Step
 pub type Move = steps.Move
 
 // What a process does with each element while it runs one version.
-pub data Duties {
+pub data Duties is Json {
   version: Version,
   // The elements that may be used to answer a query.
   to_read: Set<Text> = Set(),
@@ -37,6 +38,18 @@ pub data Duties {
 
 // How the latest change is going. It's `idle` until the first one begins.
 pub type Status = idle | applying | applied | rolling_back(Cause) | rolled_back(Cause)
+
+fn Status.is_busy(self) -> Bool { self is :applying | :rolling_back(_) }
+
+fn Status.is_reversed(self) -> Bool { self is :rolling_back(_) | :rolled_back(_) }
+
+fn Status.goal(self, plan: Plan) -> Phase {
+  if @is_reversed() { plan.first_phase() } else { plan.last_phase() }
+}
+
+fn Status.leaving_role(self) -> Role {
+  if @is_reversed() { :added } else { :dropped }
+}
 
 pub type Advance = published(Version) | waiting_for_processes | waiting_for_jobs | finished
 
@@ -60,11 +73,11 @@ pub type Coordinator {
 }
   claim -1 <= Int(@phase) - Int(@previous) <= 1
   claim Int(@plan.first_phase()) <= Int(@phase) <= Int(@plan.last_phase())
-  claim @is_busy() or (@fleet.is_caught_up() and @phase == @goal())
-  claim not @is_reversed() or @is_reversible()
+  claim @status.is_busy() or (@fleet.is_caught_up() and @phase == @status.goal(@plan))
+  claim not @status.is_reversed() or @plan.is_reversible(@phase)
   claim not @phase.added.is_read or @unverified.is_empty()
   claim every element, _ in @unverified { @plan.role(element) == :added }
-  claim every element, _ in @unpurged { @plan.role(element) == @leaving_role() }
+  claim every element, _ in @unpurged { @plan.role(element) == @status.leaving_role() }
   claim every pub method except [begin] { identical(@plan, old @plan) }
   // Only a report can count toward an element's progress.
   claim every pub method except [report_covered, report_valid] { gains_nothing(old self, self) }
@@ -78,6 +91,9 @@ pub type Coordinator {
       }
     }
   }
+
+// Save it after each change to it, and before any process hears of that change.
+pub Coordinator is Json { is_saved = true }
 
 // Starts at version 1, with the elements that are already public.
 pub fn Coordinator.new(schema: [Element]) -> Coordinator fails PlanError {
@@ -107,7 +123,7 @@ pub fn Coordinator.stage(self, element: Str) -> Stage { @plan.stage(element, @ph
 pub fn Coordinator.schema(self) -> List<Element> { @plan.public_elements(@phase) }
 
 // Whether a change has begun, and `advance` hasn't yet said that it's finished.
-pub fn Coordinator.is_busy(self) -> Bool { @status is :applying | :rolling_back(_) }
+pub fn Coordinator.is_busy(self) -> Bool { @status.is_busy() }
 
 // Returns the steps that a change would take, without beginning it.
 pub fn Coordinator.plan(self, change: Change) -> List<Step> fails PlanError | ChangeInProgress {
@@ -156,7 +172,7 @@ pub fn Coordinator.advance(edit self) -> Advance {
   }
 
   // A rollback takes each element one stage back toward where it started, in every version.
-  claim if @is_reversed() and result is :published(_) {
+  claim if @status.is_reversed() and result is :published(_) {
     every element: Text {
       Int(@stage(element)) - Int((old self).stage(element))
         == (Int(@starting_stage(element)) - Int((old self).stage(element))).sign()
@@ -169,7 +185,7 @@ pub fn Coordinator.advance(edit self) -> Advance {
   if not @is_busy() { return :finished }
   if not @fleet.is_caught_up() { return :waiting_for_processes }
 
-  next = @phase.toward(@goal())
+  next = @phase.toward(@status.goal(@plan))
   if next == @phase {
     @status = if @status is :rolling_back(cause) { :rolled_back(cause) } else { :applied }
     return :finished
@@ -180,14 +196,6 @@ pub fn Coordinator.advance(edit self) -> Advance {
   @previous = @phase
   @phase = next
   :published(@version())
-}
-
-fn Coordinator.goal(self) -> Phase {
-  if @is_reversed() { @plan.first_phase() } else { @plan.last_phase() }
-}
-
-fn Coordinator.leaving_role(self) -> Role {
-  if @is_reversed() { :added } else { :dropped }
 }
 
 fn Coordinator.has_work_before(self, next: Phase) -> Bool {

@@ -1,3 +1,4 @@
+import json
 import staged {
   Cause, Change, ChangeInProgress, Coordinator, Duties, Element, Job, KeyRange, Stage, Task,
   Violation,
@@ -238,4 +239,31 @@ test "a second attempt gets no credit for the first one's work" {
   expect coordinator.report_covered(old_job, KeyRange.all()) fails :not_open(_)
   expect coordinator.report_invalid(old_job, "late") fails :not_open(_)
   expect coordinator.remaining_keys(job_for(coordinator, :backfill, "email")) == [KeyRange.all()]
+}
+
+test "a coordinator that's restored carries on in the middle of a backfill" {
+  var coordinator = after_steps(replace_fax, 3)
+  job = job_for(coordinator, :backfill, "email")
+  coordinator.report_covered(job, KeyRange.between("", [0xff, 0]))
+
+  var restored = json.decode<Coordinator>(json.encode(coordinator))
+  expect restored.lagging() == ["ann", "bo"]
+  expect restored.remaining_keys(job) == [KeyRange.starting_at([0xff, 0])]
+  expect stages_ahead(edit restored, "fax") == [:backfill, :write_only, :delete_only, :absent]
+}
+
+test "a saved coordinator that has skipped a stage or a backfill is refused" {
+  saved = json.encode(after_steps(add_email, 3))
+  (from, to) = each(
+    (`"previous":"writing_new"`, `"previous":"unchanged"`),
+    (`"phase":"filling_new","previous":"writing_new"`, `"phase":"switched","previous":"switched"`),
+  )
+
+  expect saved.contains(from) and json.try_decode<Coordinator>(saved.replace(from, to)) is none
+}
+
+test "duties, jobs and ranges can be sent to another process" {
+  coordinator = after_steps(add_email, 3)
+  message = (coordinator.duties(4), coordinator.jobs(), KeyRange.between("", ""), add_email)
+  expect json.decode<(Duties, List<Job>, KeyRange, Change)>(json.encode(message)) == message
 }

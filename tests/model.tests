@@ -1,6 +1,7 @@
 // Compares the coordinator with a slow model, which keeps a stage for each element in each version.
 // The model calls nothing of the package's, and rolls back by replaying its versions in reverse.
 
+import json
 import random
 import staged { Change, Coordinator, Element, Job, KeyRange, Task }
 
@@ -180,7 +181,8 @@ fn call_both(edit real: Coordinator, edit model: Model, edit rng: random.Rng) {
       expect (real.report_invalid(job, "bad") succeeds) == is_fair
       if is_fair { expect model.roll_back() }
     }
-    76 => expect (real.roll_back() succeeds) == model.roll_back()
+    76 => real = json.decode<Coordinator>(json.encode(real))
+    77 => expect (real.roll_back() succeeds) == model.roll_back()
     else => {
       add = some_names(edit rng, 3)
         .map(name => Element { name, depends_on: some_names(edit rng, 4) })
