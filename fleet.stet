@@ -78,7 +78,7 @@ pub fn Fleet.publish(edit self) {
   claim every process: Text { @version_of(process) == (old self).version_of(process) }
 
   @behind = replace(edit @current, Set())
-  @latest += 1
+  @latest = @latest.checked_add(1) else panic("no schema lives for 2^63 versions")
 }
 
 // Nobody else's version has changed, and nobody has fallen behind.

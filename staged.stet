@@ -7,6 +7,8 @@ pub module
 
 part jobs, rollback
 
+must only panic explicitly
+
 import json { Json }
 import ./fleet { Fleet }
 import ./keyspace { KeySet }

@@ -53,17 +53,21 @@ fn rounds(
   order: [Text],
   waits_for: fn(Str) -> List<Text>,
 ) -> List<List<Text>> {
-  var round_of = Map<Text, Int>()
+  var round_of = Map<Text, Size>()
   for name in order {
-    if plan.entries[name].role != role { continue }
-    round_of[name] = waits_for(name).filter_map(other => try round_of.get(other) + 1).max() else 0
+    if plan.role(name) != role { continue }
+    var round: Size = 0
+    for other in waits_for(name) {
+      if round_of.get(other) is some(earlier) { round = max(round, earlier) }
+    }
+
+    round += 1
+    round_of[name] = round
   }
 
-  var result = List<List<Text>>()
-  for name in plan.names(role) {
-    result.grow_to(round_of[name] + 1, [])
-    result[round_of[name]].push(name)
-  }
-
-  result
+  plan.names(role)
+    .map(name => (round_of.get(name) else panic("every element is in the order"), name))
+    .sorted_by(((round, _)) => round)
+    .chunks_by(((round, _)) => round)
+    .map(pairs => pairs.map(((_, name)) => name))
 }
