@@ -1,0 +1,73 @@
+// Takes a change through at a size that no real schema or fleet should reach.
+
+import json
+import random
+import staged { Change, Coordinator, Element, KeyRange }
+
+const element_count = 100_000
+const process_count = 100_000
+const range_count = 100_000
+
+fn main() {
+  var coordinator = Coordinator.new([])
+  for n in 0..process_count { _ = coordinator.join("process {n}") }
+
+  chain = List.filled_by(element_count, n => Element {
+    name: "link {n}",
+    depends_on: if n + 1 < element_count { ["link {n + 1}"] } else { [] },
+  })
+
+  rounds =
+    timed("planning a chain", () => coordinator.plan(Change { add: chain })[2].backfills.size)
+  if rounds != element_count { panic("each link needs its own round") }
+
+  table = Element { name: "table" }
+  indexes = List.filled_by(element_count, n => Element { name: "index {n}", depends_on: ["table"] })
+  coordinator.begin(Change { add: indexes + [table] })
+  while coordinator.jobs().is_empty() { step(edit coordinator) }
+  timed("backfilling in a random order", () => backfill_in_pieces(edit coordinator))
+  timed("adding", () => while coordinator.is_busy() { step(edit coordinator) })
+  if coordinator.schema().size != element_count + 1 { panic("an element wasn't added") }
+
+  coordinator.begin(Change { drop: coordinator.schema().map(element => element.name) })
+  coordinator =
+    timed("saving and restoring", () => json.decode<Coordinator>(json.encode(coordinator)))
+  timed("dropping", () => while coordinator.is_busy() { step(edit coordinator) })
+  if not coordinator.schema().is_empty() { panic("an element wasn't dropped") }
+}
+
+fn backfill_in_pieces(edit coordinator: Coordinator) {
+  job = coordinator.jobs()[0]
+  var pieces = List.filled_by(range_count, n => u32(n)), rng = random.new(1)
+  rng.shuffle(edit pieces)
+  for n in pieces {
+    coordinator.report_covered(job, KeyRange.between(n.be_bytes(), (n + 1).be_bytes()))
+  }
+
+  ends = [KeyRange.between([], [0, 0, 0, 0]), KeyRange.starting_at(u32(range_count).be_bytes())]
+  if coordinator.remaining_keys(job) != ends { panic("only the two ends should be left") }
+}
+
+fn step(edit coordinator: Coordinator) {
+  for process in coordinator.lagging() {
+    coordinator.report_version(process, coordinator.version())
+  }
+
+  for job in coordinator.jobs() {
+    if job.task == :validate {
+      coordinator.report_valid(job)
+    } else {
+      coordinator.report_covered(job, KeyRange.all())
+    }
+  }
+
+  _ = coordinator.duties(coordinator.version())
+  _ = coordinator.advance()
+}
+
+fn timed<T, E>(label: Str, work: fn() -> T fails E) -> T fails E {
+  start = Clock.monotonic()
+  result = work()
+  Console.print("{label}: {Clock.monotonic() - start}")
+  result
+}
