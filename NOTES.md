@@ -20,3 +20,21 @@
 5. A rollback passes through the same stages in reverse, and leaves me the schema that I had.
 6. Nothing is purged while a process may still write it, or forgotten before it's purged.
 7. No element is ever at a later stage than one that it depends on.
+
+## Other rules
+- Only one change runs at a time. It's over when every process runs its last version, and `advance`
+  has said `:finished`. Until then `plan` and `begin` are refused.
+- Version numbers only go up, through rollbacks too. `duties` refuses a version that's older than
+  the latest once nobody runs it.
+- A process joins at the latest version. Its name can't join again until it has left, and a report
+  from it after it has left is refused. Leaving twice does nothing.
+- A process may repeat its version, but a report of an earlier one is refused.
+- A job lasts for one version. A report for one that's done, or from another version, is refused.
+  But `report_invalid` counts until the next version is published, even if the element had passed.
+- An empty or backward range of keys is accepted, and covers nothing.
+- Every added element needs a validation report, even if there's nothing to check.
+- A rollback purges an added element that got as far as delete-only, even if it was never written.
+- Asking for a rollback during one does nothing, and a rollback can't be turned forward again.
+- One change can't drop and add the same name. Naming a drop twice is the same as naming it once.
+- Dropping an element doesn't drop its dependents. The change is refused unless it names them too.
+- An empty change finishes without a new version.

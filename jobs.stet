@@ -4,8 +4,8 @@ part of staged
 
 pub type Task = backfill | validate | purge
 
-// A job lasts for one version, so a late report can't be credited to another attempt. Whoever does
-// it must have joined, and mustn't report a later version until it has stopped working on it.
+// A job lasts for one version, so a late report can't be credited to another attempt. It's for a
+// process that runs that version, and which stops working on it before it reports a later one.
 pub data Job is Json { task: Task, element: Text, version: Version }
 
 pub type JobError = not_open(Job) | wrong_task(Job)

@@ -267,3 +267,19 @@ test "duties, jobs and ranges can be sent to another process" {
   message = (coordinator.duties(4), coordinator.jobs(), KeyRange.between("", ""), add_email)
   expect json.decode<(Duties, List<Job>, KeyRange, Change)>(json.encode(message)) == message
 }
+
+test "a refusal says what was wrong" {
+  var coordinator = Coordinator.new(schema)
+  _ = coordinator.plan(Change { drop: ["fax"] }) catch e {
+    expect "{e}" == "by_fax depends on fax, which would be missing"
+  }
+
+  coordinator.report_version("cy", 1) catch e {
+    expect "{e}" == "process cy hasn't joined, or has left"
+  }
+
+  coordinator.roll_back() catch e { expect "{e}" == "there's no change in progress to roll back" }
+  _ = coordinator.remaining_keys(job_for(coordinator, :purge, "fax")) catch e {
+    expect "{e}" == "the job to purge fax at version 1 is over, or can't start yet"
+  }
+}
