@@ -6,9 +6,10 @@
 import json { Json }
 
 // The keys from `start` up to but not including `end`. With no end, it includes all later keys.
-pub data KeyRange is Json { start: List<u8> = [], end: List<u8>? = none }
+// `start` has no default, or a report with misspelled fields would be read as covering every key.
+pub data KeyRange is Json { start: List<u8>, end: List<u8>? = none }
 
-pub fn KeyRange.all() -> KeyRange { KeyRange {} }
+pub fn KeyRange.all() -> KeyRange { KeyRange { start: [] } }
 
 pub fn KeyRange.between(start: [u8], end: [u8]) -> KeyRange { KeyRange { start, end } }
 

@@ -41,3 +41,7 @@ test "the keys left are those that no report covered" (reports: List<(Bound, Bou
     }
   }
 }
+
+test "a range with misspelled fields isn't read as every key" {
+  expect json.try_decode<KeyRange>(`{"from":"YQ==","to":"Yg=="}`) is none
+}

@@ -13,7 +13,7 @@ const backfill = 3
 const public = 4
 
 // The key space has two halves.
-const halves: List<KeyRange> = [KeyRange { end: ['m'] }, KeyRange { start: ['m'] }]
+const halves: List<KeyRange> = [KeyRange { start: [], end: ['m'] }, KeyRange { start: ['m'] }]
 
 data Model {
   version: Int = 1,
