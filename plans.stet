@@ -127,9 +127,7 @@ pub fn Plan.new(schema: [Element], change: Change) -> Plan fails PlanError {
 fn declare(edit entries: Map<Text, Entry>, elements: [Element], role: Role) fails PlanError {
   claim if succeeds { is_declared(old entries, entries, elements, role) }
 
-  for at, element in elements {
-    invariant is_declared(old entries, entries, elements[..at], role)
-
+  for element in elements {
     if entries.has(element.name) { fail :duplicate_element(element.name) }
     entries[element.name] = Entry { role, depends_on: element.depends_on }
   }

@@ -142,7 +142,6 @@ pub fn nothing_is_forgotten_before_its_purge(
       or not is_written_anywhere(coordinator, element)
 
     if make(edit coordinator, call) and covers(call, :purge, element, key) { may_have_data = false }
-    prove not may_have_data or not coordinator.counts_as_purged(element, key)
     prove not coordinator.counts_as_purged(element, key)
       or not is_written_anywhere(coordinator, element)
     if is_written_anywhere(coordinator, element) { may_have_data = true }
