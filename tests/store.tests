@@ -49,7 +49,8 @@ data World {
   processes: Map<Text, Process> = Map(),
 }
 
-fn World.act(edit self, edit rng: random.Rng) {
+// Frequent writes would soon mend a damaged row, so only one in `quietness` is made.
+fn World.act(edit self, edit rng: random.Rng, quietness: Int) {
   name = "process {rng.below(3)}"
   if not @processes.has(name) {
     @processes[name] = Process { duties: @coordinator.join(name) }
@@ -59,6 +60,7 @@ fn World.act(edit self, edit rng: random.Rng) {
   row = rng.below(row_count)
 
   match rng.below(100) {
+    0..=24 if rng.below(quietness) > 0 => {}
     0..=19 => @store.write(process.duties, row, rng.below(3))
     20..=24 => @store.write(process.duties, row, none)
     25..=36 => process = Process { duties: @coordinator.duties(@coordinator.version()) }
@@ -116,10 +118,10 @@ fn World.expect_consistent(self) {
 }
 
 // Returns the names of the states that the run got to.
-fn run(seed: u64, actions: Int) -> Set<Text> {
+fn run(seed: u64, actions: Int, quietness: Int) -> Set<Text> {
   var world = World { coordinator: Coordinator.new([]) }, rng = random.new(seed), seen = Set<Text>()
   for _ in 0..actions {
-    world.act(edit rng)
+    world.act(edit rng, quietness)
     world.expect_consistent()
     match world.coordinator.status {
       :applied => seen.add("applied, with {world.coordinator.schema().size}")
@@ -132,9 +134,9 @@ fn run(seed: u64, actions: Int) -> Set<Text> {
   seen
 }
 
-test "readers never miss an entry or find a stale one" (seed: u64) { _ = run(seed, 2_000) }
+test "readers never miss an entry or find a stale one" (seed: u64) { _ = run(seed, 2_000, 1) }
 
 test "a long run adds, drops and rolls back, and stays consistent" {
-  expect run(1, 30_000)
+  expect run(1, 30_000, each(1, 3, 10))
     == Set.of(["applied, with 0", "applied, with 1", "applied, with 2", "canceled", "invalid"])
 }
