@@ -268,18 +268,53 @@ test "duties, jobs and ranges can be sent to another process" {
   expect json.decode<(Duties, List<Job>, KeyRange, Change)>(json.encode(message)) == message
 }
 
-test "a refusal says what was wrong" {
+// Returns the message that a call is refused with, or none if it's accepted.
+fn refusal<T, E: Shown>(call: fn() -> T fails E) -> Text? {
+  _ = call() catch e { return "{e}" }
+  none
+}
+
+test "a refused change says what was wrong" {
   var coordinator = Coordinator.new(schema)
-  _ = coordinator.plan(Change { drop: ["fax"] }) catch e {
-    expect "{e}" == "by_fax depends on fax, which would be missing"
-  }
+  cycle: List<Element> = [
+    Element { name: "a", depends_on: ["b"] },
+    Element { name: "b", depends_on: ["a"] },
+  ]
 
-  coordinator.report_version("cy", 1) catch e {
-    expect "{e}" == "process cy hasn't joined, or has left"
-  }
+  (change, message) = each(
+    (Change { drop: ["fax"] }, "by_fax depends on fax, which would be missing"),
+    (Change { drop: ["telex"] }, "there's no element called telex to drop"),
+    (Change { add: schema }, "there's already an element called fax"),
+    (Change { add: cycle }, "these elements depend on each other: a, b"),
+  )
 
-  coordinator.roll_back() catch e { expect "{e}" == "there's no change in progress to roll back" }
-  _ = coordinator.remaining_keys(job_for(coordinator, :purge, "fax")) catch e {
-    expect "{e}" == "the job to purge fax at version 1 is over, or can't start yet"
-  }
+  expect refusal(() => coordinator.plan(change)) == message
+  expect refusal(() => coordinator.begin(change)) == message
+}
+
+test "a refused process is told what was wrong" {
+  var coordinator = after_steps(add_email, 2)
+  expect refusal(() => coordinator.join("bo")) == "process bo has already joined"
+  expect refusal(() => coordinator.report_version("cy", 3))
+    == "process cy hasn't joined, or has left"
+  expect refusal(() => coordinator.report_version("bo", 4)) == "version 4 hasn't been published"
+  expect refusal(() => coordinator.duties(1)) == "version 1 is out of date"
+}
+
+test "a refused job says what was wrong" {
+  var coordinator = after_steps(add_email, 3)
+  expect refusal(() => coordinator.remaining_keys(job_for(coordinator, :purge, "fax")))
+    == "the job to purge fax at version 4 is over, or can't start yet"
+
+  coordinator.report_covered(job_for(coordinator, :backfill, "email"), KeyRange.all())
+  expect refusal(() => coordinator.remaining_keys(job_for(coordinator, :validate, "email")))
+    == "the job to validate email at version 4 needs another kind of report"
+}
+
+test "a call at the wrong time says what was wrong" {
+  var idle = Coordinator.new(schema), switched = after_steps(add_email, 4)
+  expect refusal(() => idle.roll_back()) == "there's no change in progress to roll back"
+  expect refusal(() => switched.roll_back())
+    == "the change has gone too far to roll back without losing data"
+  expect refusal(() => switched.plan(drop_fax)) == "another change is still in progress"
 }
