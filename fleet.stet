@@ -22,16 +22,17 @@ ProcessError is Shown {
 }
 
 // A process runs either the latest version or the one before, so no wider gap can be recorded.
+// No field has a default, or a saved copy that had lost one would forget running processes.
 pub type Fleet {
-  pub readonly latest: Version = 1,
-  pub readonly current: Set<Text> = Set(),
-  pub readonly behind: Set<Text> = Set(),
+  pub readonly latest: Version,
+  pub readonly current: Set<Text>,
+  pub readonly behind: Set<Text>,
 }
   claim every process in @behind { @latest > 1 and not @current.has(process) }
 
 pub Fleet is Json
 
-pub fn Fleet.new() -> Fleet { Fleet {} }
+pub fn Fleet.new() -> Fleet { Fleet { latest: 1, current: Set(), behind: Set() } }
 
 pub fn Fleet.version_of(self, process: Str) -> Version? {
   if @current.has(process) { @latest } else if @behind.has(process) { @latest - 1 } else { none }

@@ -61,17 +61,18 @@ ChangeInProgress is Shown {
   fn text(self) -> Text { "another change is still in progress" }
 }
 
+// No field has a default, or a saved copy that had lost one would pass for having no work left.
 pub type Coordinator {
-  pub readonly status: Status = :idle,
+  pub readonly status: Status,
   fleet: Fleet,
   plan: Plan,
   // The latest version is in `phase` of the plan, and the one before it is in `previous`.
   phase: Phase,
   previous: Phase,
   // Each added element that hasn't passed validation, and the keys left to backfill.
-  unverified: Map<Text, KeySet> = Map(),
+  unverified: Map<Text, KeySet>,
   // Each element that's on its way out and may still have data, and the keys left to purge.
-  unpurged: Map<Text, KeySet> = Map(),
+  unpurged: Map<Text, KeySet>,
 }
   claim -1 <= Int(@phase) - Int(@previous) <= 1
   claim Int(@plan.first_phase()) <= Int(@phase) <= Int(@plan.last_phase())
@@ -112,7 +113,15 @@ pub fn Coordinator.new(schema: [Element]) -> Coordinator fails PlanError {
 
   plan = Plan.new(schema, Change {})
   phase = plan.first_phase()
-  Coordinator { fleet: Fleet.new(), plan, phase, previous: phase }
+  Coordinator {
+    status: :idle,
+    fleet: Fleet.new(),
+    plan,
+    phase,
+    previous: phase,
+    unverified: Map(),
+    unpurged: Map(),
+  }
 }
 
 // Returns the latest version.
