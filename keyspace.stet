@@ -3,11 +3,26 @@
 // A key is any string of bytes, in the order that a sorted store keeps them. The key space has no
 // declared bounds, so a row that's inserted while a change runs can't fall outside it.
 
+import format
 import json { Json }
+import ./strict
 
 // The keys from `start` up to but not including `end`. With no end, it includes all later keys.
-// `start` has no default, or a report with misspelled fields would be read as covering every key.
-pub data KeyRange is Json { start: List<u8>, end: List<u8>? = none }
+pub data KeyRange { start: List<u8>, end: List<u8>? = none }
+
+// A range with a misnamed field is refused, since it would be read as covering too many keys.
+pub KeyRange is Json {
+  fn put_to(self, edit out: json.Out, levels: format.Levels) {
+    SentRange { start: @start, end: @end }.put_to(edit out, levels)
+  }
+
+  fn get_from<I: format.Reader of json.In>(edit input: I, levels: format.Levels) -> KeyRange? {
+    sent = try strict.read_record<SentRange, I>(edit input, levels)
+    KeyRange { start: sent.start, end: sent.end }
+  }
+}
+
+data SentRange is Json { start: List<u8>, end: List<u8>? }
 
 pub fn KeyRange.all() -> KeyRange { KeyRange { start: [] } }
 

@@ -43,5 +43,24 @@ test "the keys left are those that no report covered" (reports: List<(Bound, Bou
 }
 
 test "a range with misspelled fields isn't read as every key" {
-  expect json.try_decode<KeyRange>(`{"from":"YQ==","to":"Yg=="}`) is none
+  sent = each(
+    `{"from":"YQ==","to":"Yg=="}`,
+    `{"start":"","stop":"bQ=="}`,
+    `{"start":"","End":"bQ=="}`,
+    `{"begin":"bQ=="}`,
+    `{}`,
+  )
+
+  expect json.try_decode<KeyRange>(sent) is none
+  expect json.decode<List<KeyRange>>("[{sent}]") fails json.Error { .. }
+}
+
+test "a range is open if its end is left out or null, but not if that's empty" {
+  expect json.decode<KeyRange>(each(`{"start":"bQ=="}`, `{"end":null,"start":"bQ=="}`))
+    == KeyRange.starting_at("m")
+  expect json.decode<KeyRange>(`{"start":"","end":""}`).is_empty()
+}
+
+test "a range reads back as it was sent" (range: KeyRange) {
+  expect json.decode<KeyRange>(json.encode(range)) == range
 }

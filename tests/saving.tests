@@ -25,7 +25,7 @@ test "a coordinator that the first release saved is restored, and saved the same
 
 test "a saved coordinator with a missing field is refused" {
   fields = "status fleet latest current behind plan entries role depends_on dependents phase "
-    + "previous unverified unpurged ranges start"
+    + "previous unverified unpurged ranges start end"
   name = "\"{each(fields.words().list())}\":"
   expect mid_backfill.contains(name)
 
