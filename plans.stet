@@ -1,14 +1,44 @@
 // Checks a change against the schema, and says which stage each element has in each phase of it.
 
+import format
 import graph
 import json { Json }
 import ./stages { Stage }
+import ./strict
 
 // An index, a field, a constraint or anything else that processes have to keep up to date. It
 // depends on the elements that it's computed from.
 pub data Element { name: Text, depends_on: List<Text> = [] }
 
-pub data Change is Json { add: List<Element> = [], drop: List<Text> = [] }
+// An element with a misnamed field is refused, since it would lose its dependencies.
+pub Element is Json {
+  fn put_to(self, edit out: json.Out, levels: format.Levels) {
+    SentElement { name: @name, depends_on: @depends_on }.put_to(edit out, levels)
+  }
+
+  fn get_from<I: format.Reader of json.In>(edit input: I, levels: format.Levels) -> Element? {
+    sent = try strict.read_record<SentElement, I>(edit input, levels)
+    Element { name: sent.name, depends_on: sent.depends_on }
+  }
+}
+
+data SentElement is Json { name: Text, depends_on: List<Text> = [] }
+
+pub data Change { add: List<Element> = [], drop: List<Text> = [] }
+
+// So is such a change, since it could drop an element without adding what replaces it.
+pub Change is Json {
+  fn put_to(self, edit out: json.Out, levels: format.Levels) {
+    SentChange { add: @add, drop: @drop }.put_to(edit out, levels)
+  }
+
+  fn get_from<I: format.Reader of json.In>(edit input: I, levels: format.Levels) -> Change? {
+    sent = try strict.read_record<SentChange, I>(edit input, levels)
+    Change { add: sent.add, drop: sent.drop }
+  }
+}
+
+data SentChange is Json { add: List<Element> = [], drop: List<Text> = [] }
 
 pub type PlanError =
   | duplicate_element(Text)

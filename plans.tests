@@ -57,3 +57,12 @@ test "elements can't depend on each other" {
   pair = Change { add: adding("a", ["b"]).add + adding("b", ["a"]).add }
   expect Plan.new(schema, pair) fails :dependency_cycle(["a", "b"])
 }
+
+test "a change reads back as it was sent" (change: Change) {
+  expect json.decode<Change>(json.encode(change)) == change
+}
+
+test "a change with a misnamed field says where that is" {
+  sent = `{"add":[{"name":"by_email","dependsOn":["email"]}]}`
+  expect json.decode<Change>(sent) fails json.Error { path: "add[0]", .. }
+}

@@ -27,15 +27,16 @@ pub type PlanError = plans.PlanError
 pub type Step = steps.Step
 pub type Move = steps.Move
 
-// What a process does with each element while it runs one version.
+// What a process does with each element while it runs one version. No set has a default, or a
+// message that had lost one would tell a process to stop keeping the elements up to date.
 pub data Duties is Json {
   version: Version,
   // The elements that may be used to answer a query.
-  to_read: Set<Text> = Set(),
+  to_read: Set<Text>,
   // The elements that get a row's new entry when it's inserted or updated.
-  to_write: Set<Text> = Set(),
+  to_write: Set<Text>,
   // The elements that lose a row's old entry when it's updated or deleted.
-  to_delete: Set<Text> = Set(),
+  to_delete: Set<Text>,
 }
 
 // How the latest change is going. It's `idle` until the first one begins.
@@ -251,7 +252,7 @@ pub fn Coordinator.duties(self, version: Int) -> Duties fails ProcessError {
   if version > @version() { fail :unpublished_version(version) }
   if not @is_in_use(version) { fail :outdated_version(version) }
 
-  var duties = Duties { version }
+  var duties = Duties { version, to_read: Set(), to_write: Set(), to_delete: Set() }
   for element, _ in @plan.entries {
     stage = @stage_in(version, element)
     if stage.is_read { duties.to_read.add(element) }

@@ -268,6 +268,20 @@ test "duties, jobs and ranges can be sent to another process" {
   expect json.decode<(Duties, List<Job>, KeyRange, Change)>(json.encode(message)) == message
 }
 
+test "duties, a job or a change with a misnamed field is refused" {
+  coordinator = after_steps(replace_fax, 3)
+  sent = json.encode((coordinator.duties(4), coordinator.jobs(), replace_fax))
+  fields = "version to_read to_write to_delete task element add drop name depends_on"
+  misnamed = sent.replace("\"{each(fields.words().list())}\":", `"other":`)
+  expect json.try_decode<(Duties, List<Job>, Change)>(sent) is not none
+  expect json.try_decode<(Duties, List<Job>, Change)>(misnamed) is none
+}
+
+test "a change that's sent may leave out its empty lists" {
+  sent = each(`{"add":[{"name":"a"}]}`, `{"add":[{"name":"a","depends_on":null}],"drop":null}`)
+  expect json.decode<Change>(sent) == Change { add: [Element { name: "a" }] }
+}
+
 // Returns the message that a call is refused with, or none if it's accepted.
 fn refusal<T, E: Shown>(call: fn() -> T fails E) -> Text? {
   _ = call() catch e { return "{e}" }
