@@ -50,8 +50,8 @@ pub proof fn a_rollback_loses_no_data(coordinator: Coordinator) {
   claim if coordinator.status is :rolling_back(_) { not coordinator.would_lose_data() }
 }
 
-// The remaining laws follow one key of one element through any series of calls, which may span many
-// changes and rollbacks. They keep their own record of the reports that were accepted.
+// The remaining laws follow one process or one element through any series of calls, which may span
+// many changes and rollbacks. They keep their own record of the calls that were accepted.
 
 pub type Call =
   | begin(Change)
@@ -78,6 +78,32 @@ inline fn make(edit coordinator: Coordinator, call: Call) -> Bool {
     :report_invalid(job, details) => coordinator.report_invalid(job, details)
   } catch _ {
     return false
+  }
+
+  true
+}
+
+// A process runs the version that it joined at or last reported, until it leaves. That's never more
+// than one behind the latest, and the process is named as lagging just when it's behind.
+pub fn no_process_is_left_behind(schema: [Element], calls: [Call], process: Text) -> Bool {
+  claim if succeeds { result }
+
+  var coordinator = Coordinator.new(schema)
+  var running: Int? = none
+  for call in calls {
+    invariant coordinator.version_of(process) == running
+
+    if make(edit coordinator, call) {
+      match call {
+        :join(name) if name == process => running = coordinator.version()
+        :report_version(name, version) if name == process => running = version
+        :leave(name) if name == process => running = none
+        else => {}
+      }
+    }
+
+    lag = coordinator.version() - (running else coordinator.version())
+    if lag != Int(coordinator.lagging().has(process)) { return false }
   }
 
   true

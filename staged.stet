@@ -83,6 +83,10 @@ pub type Coordinator {
   claim every element, _ in @unverified { @plan.role(element) == :added }
   claim every element, _ in @unpurged { @plan.role(element) == @status.leaving_role() }
   claim every pub method except [begin] { identical(@plan, old @plan) }
+  claim every pub method except [advance] { @version() == (old self).version() }
+  claim every pub method except [join, report_version, leave] {
+    every process: Text { @version_of(process) == (old self).version_of(process) }
+  }
   // Only a report can count toward an element's progress.
   claim every pub method except [report_covered, report_valid] { gains_nothing(old self, self) }
   // A process can keep the duties that it was given for as long as it runs their version.
@@ -110,6 +114,10 @@ pub fn Coordinator.new(schema: [Element]) -> Coordinator fails PlanError {
 
   claim if succeeds {
     result.status is :idle and not result.plan.has_any(:added) and not result.plan.has_any(:dropped)
+  }
+
+  claim if succeeds {
+    result.version() == 1 and every process: Text { result.version_of(process) is none }
   }
 
   plan = Plan.new(schema, Change {})
@@ -178,7 +186,7 @@ fn Coordinator.plan_for(self, change: Change) -> Plan fails PlanError | ChangeIn
 pub fn Coordinator.advance(edit self) -> Advance {
   // No process is left behind, and no stage is skipped.
   claim @version() == (old self).version() + Int(result is :published(_))
-  claim every process: Text { @version_of(process) == (old self).version_of(process) }
+  claim if result is :published(version) { version == @version() }
   claim every element: Text {
     stages.are_adjacent(@stage(element), (old self).stage(element))
   }
@@ -220,34 +228,54 @@ fn Coordinator.has_work_before(self, next: Phase) -> Bool {
 
 // Adds a process, and returns the duties that it starts with. It mustn't touch the data before.
 pub fn Coordinator.join(edit self, process: Str) -> Duties fails ProcessError {
+  claim succeeds == ((old self).version_of(process) is none)
+  claim if fails { identical(self, old self) }
+  claim if succeeds {
+    @version_of(process) == @version() and result.version == @version() and @calls_for(result)
+  }
+
+  claim moves_only(process, old self, self)
+
   @fleet.join(process)
   @duties(@version())
 }
 
 // Records that a process runs this version, and has finished all its work under earlier ones.
 pub fn Coordinator.report_version(edit self, process: Str, version: Int) fails ProcessError {
+  claim succeeds == ((old self).version_of(process) is some(was) and was <= version <= @version())
+  claim if succeeds { @version_of(process) == version } else { identical(self, old self) }
+  claim moves_only(process, old self, self)
+
   @fleet.report(process, version)
 }
 
 // Stops waiting for a process. Call it only once the process can no longer touch the data.
-pub fn Coordinator.leave(edit self, process: Str) { @fleet.leave(process) }
+pub fn Coordinator.leave(edit self, process: Str) {
+  claim @version_of(process) is none
+  claim moves_only(process, old self, self)
+
+  @fleet.leave(process)
+}
 
 // Returns none if the process hasn't joined, or has left.
 pub fn Coordinator.version_of(self, process: Str) -> Version? { @fleet.version_of(process) }
 
 // Returns the processes that haven't reported the latest version.
-pub fn Coordinator.lagging(self) -> List<Text> { @fleet.behind.keys() }
+pub fn Coordinator.lagging(self) -> List<Text> {
+  // A caller may evict those that are named, and waits for no others.
+  claim every process: Text {
+    result.has(process) == (@version_of(process) is some(version) and version < @version())
+  }
+
+  @fleet.behind.keys()
+}
 
 // Answers for the latest version, and for the one before while a process still runs it.
 pub fn Coordinator.duties(self, version: Int) -> Duties fails ProcessError {
   claim succeeds == @is_in_use(version)
-  claim if succeeds {
-    every element: Text {
-      result.to_read.has(element) == @stage_in(version, element).is_read
-        and result.to_write.has(element) == @stage_in(version, element).is_written
-        and result.to_delete.has(element) == @stage_in(version, element).is_deleted
-    }
-  }
+
+  // A process reports the version that its duties name, so that has to be the one they're for.
+  claim if succeeds { result.version == version and @calls_for(result) }
 
   if version > @version() { fail :unpublished_version(version) }
   if not @is_in_use(version) { fail :outdated_version(version) }
@@ -269,6 +297,24 @@ internal fn Coordinator.is_in_use(self, version: Int) -> Bool {
 
 internal fn Coordinator.stage_in(self, version: Int, element: Str) -> Stage {
   @plan.stage(element, if version == @version() { @phase } else { @previous })
+}
+
+// Whether the stages of their version call for just these duties.
+internal spec fn Coordinator.calls_for(self, duties: Duties) -> Bool {
+  every element: Text {
+    duties.to_read.has(element) == @stage_in(duties.version, element).is_read
+      and duties.to_write.has(element) == @stage_in(duties.version, element).is_written
+      and duties.to_delete.has(element) == @stage_in(duties.version, element).is_deleted
+  }
+}
+
+// Nothing has changed but this process's version.
+spec fn moves_only(process: Str, before: Coordinator, after: Coordinator) -> Bool {
+  fleet.only_changed(process, before.fleet, after.fleet)
+    and identical(after.status, before.status)
+    and after.phase == before.phase
+    and identical(after.unverified, before.unverified)
+    and identical(after.unpurged, before.unpurged)
 }
 
 // An element's stage before the latest change, and the one that the change would leave it in.

@@ -81,6 +81,23 @@ test "the next version waits for the slowest process, or for it to leave" {
   expect coordinator.advance() == :published(3)
 }
 
+test "a process that's behind gets the duties of its own version" {
+  coordinator = after_steps(drop_fax, 1)
+  all = Set<Text>.of(["fax", "by_fax"])
+  expect coordinator.duties(1) == Duties { version: 1, to_read: all, to_write: all, to_delete: all }
+  expect coordinator.duties(2)
+    == Duties { version: 2, to_read: Set(), to_write: all, to_delete: all }
+}
+
+test "only a process that's behind is lagging, during a rollback too" {
+  var coordinator = after_steps(add_email, 2)
+  coordinator.report_version("ann", 3)
+  coordinator.roll_back()
+  expect coordinator.lagging() == ["bo"]
+  coordinator.report_version("bo", 3)
+  expect coordinator.lagging().is_empty()
+}
+
 test "a backfill can't be started or reported before every process writes the element" {
   var coordinator = after_steps(add_email, each(0..=2))
   expect coordinator.jobs().is_empty()

@@ -3,7 +3,7 @@
 
 import json
 import random
-import staged { Change, Coordinator, Element, Job, KeyRange, Task }
+import staged { Change, Coordinator, Duties, Element, Job, KeyRange, Task }
 
 const names: List<Text> = ["a", "b", "c", "d"]
 const absent = 0
@@ -19,6 +19,8 @@ data Model {
   version: Int = 1,
   processes: Map<Text, Int> = Map(),
   stages: Map<Text, Int> = Map.of(names, name => (name, absent)),
+  // The stages of the version before the latest.
+  earlier: Map<Text, Int> = Map(),
   depends_on: Map<Text, List<Text>> = Map(),
   is_busy: Bool = false,
   is_reversed: Bool = false,
@@ -74,6 +76,21 @@ fn Model.begin(edit self, change: Change) -> Bool {
 
 fn Model.is_caught_up(self) -> Bool { @processes.all((_, version) => version == @version) }
 
+fn Model.lagging(self) -> List<Text> {
+  @processes.keys().filter(process => @processes[process] < @version).sorted()
+}
+
+fn Model.duties(self, version: Int) -> Duties? {
+  if version != @version and not @processes.values().has(version) { return none }
+  stages = if version == @version { @stages } else { @earlier }
+  Duties {
+    version,
+    to_read: Set.of(names.filter(name => stages[name] == public)),
+    to_write: Set.of(names.filter(name => stages[name] >= write_only)),
+    to_delete: Set.of(names.filter(name => stages[name] >= delete_only)),
+  }
+}
+
 fn Model.job(self, task: Task, element: Str) -> Job { Job { task, element, version: @version } }
 
 fn Model.is_covered(self, task: Task, name: Str) -> Bool {
@@ -113,6 +130,7 @@ fn Model.advance(edit self) -> staged.Advance {
   }
 
   @behind.push(@stages)
+  @earlier = @stages
   @stages = @ahead.remove(0)
   @version += 1
   :published(@version)
@@ -148,10 +166,20 @@ fn call_both(edit real: Coordinator, edit model: Model, edit rng: random.Rng) {
 
   job = if rng.below(2) == 0 { stray } else { rng.choice(model.jobs()) else stray }
   is_open = model.jobs().has(job)
+  if model.duties(version) is some(duties) {
+    expect real.duties(version) == duties
+  } else {
+    expect not (real.duties(version) succeeds)
+  }
 
   match rng.below(100) {
     0..=4 => {
-      expect (real.join(process) succeeds) == not model.processes.has(process)
+      if model.processes.has(process) {
+        expect real.join(process) fails :already_joined(_)
+      } else {
+        expect real.join(process) == model.duties(model.version)
+      }
+
       _ = model.processes.get_or_insert(process, model.version)
     }
     5..=6 => {
@@ -199,6 +227,7 @@ test "the coordinator agrees with the model" (seed: u64) {
     expect real.version() == model.version and real.is_busy() == model.is_busy
     expect names.all(name => Int(real.stage(name)) == model.stages[name])
     expect real.jobs().sorted_by(job => job.element[..]) == model.jobs()
+    expect real.lagging().sorted() == model.lagging()
     expect model.processes.all((process, version) => real.version_of(process) == version)
   }
 }
