@@ -26,11 +26,22 @@ JobError is Shown {
 // Returns the jobs that can be done now. They can all run at the same time.
 pub fn Coordinator.jobs(self) -> List<Job> {
   claim every job in result { @is_open(job) }
+  claim every job: Job {
+    if @is_open(job) { result.has(job) }
+  }
 
   elements = if @is_filling() { @unverified.keys() } else { @unpurged.keys() }
-  elements
-    .flat_map(element => Task.all.map(task => Job { task, element, version: @version() }))
-    .filter(job => @is_open(job))
+  prove every job: Job {
+    if @is_open(job) { elements.has(job.element) }
+  }
+
+  candidates =
+    elements.flat_map(element => Task.all.map(task => Job { task, element, version: @version() }))
+  prove every job: Job {
+    if job.version == @version() and elements.has(job.element) { candidates.has(job) }
+  }
+
+  candidates.filter(job => @is_open(job))
 }
 
 pub fn Coordinator.is_open(self, job: Job) -> Bool {
@@ -65,6 +76,17 @@ fn Coordinator.can_purge(self, element: Str) -> Bool {
 
 // Returns the keys that a backfill or a purge has yet to cover, in order.
 pub fn Coordinator.remaining_keys(self, job: Job) -> List<KeyRange> fails JobError {
+  claim succeeds == (@is_open(job) and job.task != :validate)
+  claim if succeeds {
+    every key: List<u8> {
+      result.any(range => range.has(key)) == not @counts_as_covered(job, key)
+    }
+  }
+
+  claim if succeeds {
+    every i in 1..result.size { result[i - 1].end is some(end) and end <= result[i].start }
+  }
+
   if not @is_open(job) { fail :not_open(job) }
   match job.task {
     :backfill => @unverified[job.element].ranges
@@ -116,7 +138,7 @@ pub fn Coordinator.report_valid(edit self, job: Job) fails JobError {
       == ((old self).counts_as_valid(element) or (succeeds and element == job.element))
   }
 
-  claim covers_no_more(old self, self)
+  claim covers_no_more(old self, self) and covers_no_more(self, old self)
 
   if not @is_open(job) { fail :not_open(job) }
   if job.task != :validate { fail :wrong_task(job) }
@@ -157,6 +179,14 @@ internal spec fn Coordinator.counts_as_valid(self, element: Str) -> Bool {
 internal spec fn Coordinator.counts_as_purged(self, element: Str, key: [u8]) -> Bool {
   @stage(element) == :absent
     or (@plan.role(element) == @status.leaving_role() and not is_pending(@unpurged, element, key))
+}
+
+spec fn Coordinator.counts_as_covered(self, job: Job, key: [u8]) -> Bool {
+  if job.task == :purge {
+    @counts_as_purged(job.element, key)
+  } else {
+    @counts_as_filled(job.element, key)
+  }
 }
 
 spec fn covers_no_more(before: Coordinator, after: Coordinator) -> Bool {

@@ -24,11 +24,23 @@ pub KeyRange is Json {
 
 data SentRange is Json { start: List<u8>, end: List<u8>? }
 
-pub fn KeyRange.all() -> KeyRange { KeyRange { start: [] } }
+pub fn KeyRange.all() -> KeyRange {
+  claim every key: List<u8> { result.has(key) }
 
-pub fn KeyRange.between(start: [u8], end: [u8]) -> KeyRange { KeyRange { start, end } }
+  KeyRange { start: [] }
+}
 
-pub fn KeyRange.starting_at(start: [u8]) -> KeyRange { KeyRange { start } }
+pub fn KeyRange.between(start: [u8], end: [u8]) -> KeyRange {
+  claim every key: List<u8> { result.has(key) == (start <= key and key < end) }
+
+  KeyRange { start, end }
+}
+
+pub fn KeyRange.starting_at(start: [u8]) -> KeyRange {
+  claim every key: List<u8> { result.has(key) == (start <= key) }
+
+  KeyRange { start }
+}
 
 pub fn KeyRange.has(self, key: [u8]) -> Bool {
   claim result == (@start <= key and (@end is none or (@end is some(end) and key < end)))

@@ -34,6 +34,7 @@ pub fn Coordinator.report_invalid(edit self, job: Job, details: Str) fails JobEr
 // Rolls back the change in progress. It does nothing if that's already happening.
 pub fn Coordinator.roll_back(edit self) fails RollbackError {
   claim if succeeds { @status is :rolling_back(_) } else { identical(self, old self) }
+  claim if old @status is :rolling_back(_) { identical(self, old self) }
   claim succeeds == ((old self).is_busy() and not (old self).would_lose_data())
 
   if not @is_busy() { fail :no_change_in_progress }

@@ -89,6 +89,10 @@ pub type Coordinator {
   }
   // Only a report can count toward an element's progress.
   claim every pub method except [report_covered, report_valid] { gains_nothing(old self, self) }
+  // No work that was reported is asked for again, unless the change is turned around.
+  claim every pub method except [begin, roll_back, report_invalid, report_covered, report_valid] {
+    identical(@unverified, old @unverified) and identical(@unpurged, old @unpurged)
+  }
   // A process can keep the duties that it was given for as long as it runs their version.
   claim every pub method {
     every version: Int {
@@ -308,13 +312,11 @@ internal spec fn Coordinator.calls_for(self, duties: Duties) -> Bool {
   }
 }
 
-// Nothing has changed but this process's version.
+// The change stands where it did, and no other process has moved.
 spec fn moves_only(process: Str, before: Coordinator, after: Coordinator) -> Bool {
   fleet.only_changed(process, before.fleet, after.fleet)
     and identical(after.status, before.status)
     and after.phase == before.phase
-    and identical(after.unverified, before.unverified)
-    and identical(after.unpurged, before.unpurged)
 }
 
 // An element's stage before the latest change, and the one that the change would leave it in.

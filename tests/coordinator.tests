@@ -149,6 +149,18 @@ test "a purge waits until no process writes the element, and dependents go first
   expect coordinator.advance() == :published(5) and coordinator.schema().is_empty()
 }
 
+test "a purge asks only for the keys that haven't been reported, in a rollback too" {
+  is_rollback = each(false, true)
+  var coordinator = if is_rollback { after_steps(add_email, 1) } else { after_steps(drop_fax, 3) }
+  if is_rollback { coordinator.roll_back() }
+  catch_up(edit coordinator)
+
+  purge = job_for(coordinator, :purge, if is_rollback { "by_email" } else { "by_fax" })
+  coordinator.report_covered(purge, KeyRange.between("g", "p"))
+  expect coordinator.remaining_keys(purge) == [KeyRange.between("", "g"), KeyRange.starting_at("p")]
+  expect coordinator.advance() == :waiting_for_jobs
+}
+
 test "the next change waits until every process has finished the last" {
   var coordinator = after_steps(add_email, 4)
   expect coordinator.advance() == :waiting_for_processes

@@ -97,6 +97,11 @@ fn Model.is_covered(self, task: Task, name: Str) -> Bool {
   [0, 1].all(half => @covered.has((@job(task, name), half)))
 }
 
+fn Model.remaining_keys(self, job: Job) -> List<KeyRange> {
+  left = [0, 1].filter(half => not @covered.has((job, half)))
+  if left.size == 2 { [KeyRange { start: [] }] } else { left.map(half => halves[half]) }
+}
+
 fn Model.is_checked(self, name: Text) -> Bool {
   @added.has(name) and @stages[name] == backfill and not @is_reversed
 }
@@ -154,6 +159,22 @@ fn some_names(edit rng: random.Rng, one_in: Int) -> List<Text> {
   names.filter(_ => rng.below(one_in) == 0)
 }
 
+// Asks about a version and a job, which may well be wrong, and compares the answers.
+fn ask_both(real: Coordinator, model: Model, version: Int, job: Job, is_open: Bool) {
+  if model.duties(version) is some(duties) {
+    expect real.duties(version) == duties
+  } else {
+    expect not (real.duties(version) succeeds)
+  }
+
+  expect real.is_open(job) == is_open
+  if is_open and job.task != :validate {
+    expect real.remaining_keys(job) == model.remaining_keys(job)
+  } else {
+    expect not (real.remaining_keys(job) succeeds)
+  }
+}
+
 // Makes one call, which may well be wrong, on both sides, and compares the answers.
 fn call_both(edit real: Coordinator, edit model: Model, edit rng: random.Rng) {
   process = "process {rng.below(3)}"
@@ -166,11 +187,7 @@ fn call_both(edit real: Coordinator, edit model: Model, edit rng: random.Rng) {
 
   job = if rng.below(2) == 0 { stray } else { rng.choice(model.jobs()) else stray }
   is_open = model.jobs().has(job)
-  if model.duties(version) is some(duties) {
-    expect real.duties(version) == duties
-  } else {
-    expect not (real.duties(version) succeeds)
-  }
+  ask_both(real, model, version, job, is_open)
 
   match rng.below(100) {
     0..=4 => {
