@@ -135,11 +135,19 @@ pub fn Plan.new(schema: [Element], change: Change) -> Plan fails PlanError {
     every element in change.add { not declares(schema, element.name) }
   }
 
+  claim if succeeds {
+    result.has_dependencies_of(schema) and result.has_dependencies_of(change.add)
+  }
+
   var entries = Map<Text, Entry>()
   declare(edit entries, schema, :kept)
   for at, name in change.drop {
     invariant every other: Text { entries.has(other) == declares(schema, other) }
     invariant every other in change.drop[..at] { entries.has(other) }
+    invariant every element in schema {
+      entries.get(element.name) is some(entry) and entry.depends_on == element.depends_on
+    }
+
     invariant every other, entry in entries {
       entry.role == if change.drop[..at].has(other) { Role.dropped } else { Role.kept }
     }
@@ -167,7 +175,7 @@ pub spec fn declares(elements: [Element], name: Str) -> Bool {
   any element in elements { element.name == name }
 }
 
-// The elements are new, have this role, and are all that has changed.
+// The elements are new, have this role and their own dependencies, and are all that has changed.
 spec fn is_declared(
   before: Map<Text, Entry>,
   after: Map<Text, Entry>,
@@ -175,7 +183,10 @@ spec fn is_declared(
   role: Role,
 ) -> Bool {
   (every element in elements {
-    not before.has(element.name) and after.get(element.name)?.role == role
+    not before.has(element.name)
+      and after.get(element.name) is some(entry)
+      and entry.role == role
+      and entry.depends_on == element.depends_on
   })
     and every name: Text {
       declares(elements, name) or after.get(name) == before.get(name)
@@ -225,6 +236,7 @@ pub fn Plan.stage(self, element: Str, phase: Phase) -> Stage {
 
 pub fn Plan.public_elements(self, phase: Phase) -> List<Element> {
   claim every name: Text { declares(result, name) == (@stage(name, phase) == :public) }
+  claim @has_dependencies_of(result)
 
   var elements = List<Element>()
   for name, entry in @entries {
@@ -238,6 +250,13 @@ pub fn Plan.public_elements(self, phase: Phase) -> List<Element> {
 
 pub fn Plan.dependencies_of(self, element: Str) -> [Text] {
   if @entries.get(element) is some(entry) { entry.depends_on } else { [] }
+}
+
+// Whether the plan holds just the dependencies that each of these elements declares.
+pub spec fn Plan.has_dependencies_of(self, elements: [Element]) -> Bool {
+  every element in elements {
+    @entries.get(element.name) is some(entry) and entry.depends_on == element.depends_on
+  }
 }
 
 pub fn Plan.dependents_of(self, element: Str) -> List<Text> {

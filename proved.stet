@@ -36,6 +36,27 @@ pub proof fn a_purge_waits_until_none_write(coordinator: Coordinator, job: Job, 
   }
 }
 
+// An element is computed from its dependencies, so they have to be whole while it's filled, and it
+// has to be gone before they are.
+pub proof fn jobs_follow_dependencies(
+  coordinator: Coordinator,
+  job: Job,
+  other: Text,
+  key: List<u8>,
+) {
+  claim if job.task == :backfill
+      and coordinator.is_open(job)
+      and coordinator.dependencies_of(job.element).has(other) {
+    coordinator.counts_as_filled(other, key) and coordinator.counts_as_valid(other)
+  }
+
+  claim if job.task == :purge
+      and coordinator.is_open(job)
+      and coordinator.dependencies_of(other).has(job.element) {
+    coordinator.counts_as_purged(other, key)
+  }
+}
+
 pub proof fn a_change_ends_whole_or_undone(coordinator: Coordinator, element: Text) {
   claim if coordinator.status is :applied {
     coordinator.stage(element) == coordinator.final_stage(element)
@@ -107,6 +128,44 @@ pub fn no_process_is_left_behind(schema: [Element], calls: [Call], process: Text
   }
 
   true
+}
+
+// An element keeps the dependencies that it was last declared with, and is never at a later stage
+// than one of them.
+pub fn nothing_is_ahead_of_a_declared_dependency(
+  schema: [Element],
+  calls: [Call],
+  element: Text,
+  dependency: Text,
+) -> Bool {
+  claim if succeeds { result }
+
+  var coordinator = Coordinator.new(schema)
+  var is_declared = declares_dependency(schema, element, dependency)
+  for call in calls {
+    invariant (coordinator.starting_stage(element) == :absent
+        and coordinator.final_stage(element) == :absent)
+      or coordinator.dependencies_of(element).has(dependency) == is_declared
+
+    if make(edit coordinator, call)
+        and call is :begin(change)
+        and change.add.any(each => each.name == element) {
+      is_declared = declares_dependency(change.add, element, dependency)
+    }
+
+    stage = coordinator.stage(element)
+    if is_declared and Int(stage) > Int(coordinator.stage(dependency)) { return false }
+    if declares_dependency(coordinator.schema(), element, dependency)
+        != (is_declared and stage == :public) {
+      return false
+    }
+  }
+
+  true
+}
+
+fn declares_dependency(elements: [Element], element: Str, dependency: Str) -> Bool {
+  elements.any(each => each.name == element and each.depends_on.has(dependency))
 }
 
 fn covers(call: Call, task: staged.Task, element: Str, key: [u8]) -> Bool {

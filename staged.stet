@@ -124,6 +124,10 @@ pub fn Coordinator.new(schema: [Element]) -> Coordinator fails PlanError {
     result.version() == 1 and every process: Text { result.version_of(process) is none }
   }
 
+  claim if succeeds {
+    every element in schema { result.dependencies_of(element.name) == element.depends_on }
+  }
+
   plan = Plan.new(schema, Change {})
   phase = plan.first_phase()
   Coordinator {
@@ -144,7 +148,12 @@ pub fn Coordinator.version(self) -> Version { @fleet.latest }
 pub fn Coordinator.stage(self, element: Str) -> Stage { @plan.stage(element, @phase) }
 
 // Returns the elements that are public in the latest version.
-pub fn Coordinator.schema(self) -> List<Element> { @plan.public_elements(@phase) }
+pub fn Coordinator.schema(self) -> List<Element> {
+  claim every name: Text { plans.declares(result, name) == (@stage(name) == :public) }
+  claim every element in result { element.depends_on == @dependencies_of(element.name) }
+
+  @plan.public_elements(@phase)
+}
 
 // Whether a change has begun, and `advance` hasn't yet said that it's finished.
 pub fn Coordinator.is_busy(self) -> Bool { @status.is_busy() }
@@ -168,6 +177,16 @@ pub fn Coordinator.begin(edit self, change: Change) fails PlanError | ChangeInPr
           } else {
             (old self).stage(element)
           }
+    }
+  }
+
+  claim if succeeds {
+    every element in change.add { @dependencies_of(element.name) == element.depends_on }
+  }
+
+  claim every element: Text {
+    if (old self).stage(element) != :absent {
+      @dependencies_of(element) == (old self).dependencies_of(element)
     }
   }
 
@@ -317,6 +336,10 @@ spec fn moves_only(process: Str, before: Coordinator, after: Coordinator) -> Boo
   fleet.only_changed(process, before.fleet, after.fleet)
     and identical(after.status, before.status)
     and after.phase == before.phase
+}
+
+internal spec fn Coordinator.dependencies_of(self, element: Str) -> [Text] {
+  if @plan.entries.get(element) is some(entry) { entry.depends_on } else { [] }
 }
 
 // An element's stage before the latest change, and the one that the change would leave it in.

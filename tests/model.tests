@@ -91,6 +91,12 @@ fn Model.duties(self, version: Int) -> Duties? {
   }
 }
 
+fn Model.schema(self) -> List<Element> {
+  names
+    .filter(name => @stages[name] == public)
+    .map(name => Element { name, depends_on: @depends_on[name] })
+}
+
 fn Model.job(self, task: Task, element: Str) -> Job { Job { task, element, version: @version } }
 
 fn Model.is_covered(self, task: Task, name: Str) -> Bool {
@@ -244,6 +250,7 @@ test "the coordinator agrees with the model" (seed: u64) {
     expect real.version() == model.version and real.is_busy() == model.is_busy
     expect names.all(name => Int(real.stage(name)) == model.stages[name])
     expect real.jobs().sorted_by(job => job.element[..]) == model.jobs()
+    expect real.schema().sorted_by(element => element.name[..]) == model.schema()
     expect real.lagging().sorted() == model.lagging()
     expect model.processes.all((process, version) => real.version_of(process) == version)
   }
