@@ -181,6 +181,12 @@ internal spec fn Coordinator.counts_as_purged(self, element: Str, key: [u8]) -> 
     or (@plan.role(element) == @status.leaving_role() and not is_pending(@unpurged, element, key))
 }
 
+// Whether the element is at a stage that it can't leave until a job has been reported.
+spec fn Coordinator.owes_work(self, element: Str) -> Bool {
+  (@status is :applying and @stage(element) == :backfill and @unverified.has(element))
+    or (@stage(element) == :delete_only and @unpurged.has(element))
+}
+
 spec fn Coordinator.counts_as_covered(self, job: Job, key: [u8]) -> Bool {
   if job.task == :purge {
     @counts_as_purged(job.element, key)

@@ -21,7 +21,18 @@ RollbackError is Shown {
 // counts even if another worker has finished the job, as long as its version is the latest.
 pub fn Coordinator.report_invalid(edit self, job: Job, details: Str) fails JobError {
   claim if (old self).is_open(job) and job.task != :purge { succeeds }
-  claim if succeeds { @status is :rolling_back(_) } else { identical(self, old self) }
+  claim succeeds
+    == (job.task != :purge
+      and job.version == @version()
+      and old @status is :applying
+      and @starting_stage(job.element) == :absent
+      and @stage(job.element) == :backfill)
+  claim if fails { identical(self, old self) }
+  claim if succeeds {
+    @status is :rolling_back(:invalid(cause))
+      and cause.element == job.element
+      and cause.details == details
+  }
 
   if job.task == :purge { fail :wrong_task(job) }
   if job.version != @version() or not @is_filling() or @plan.role(job.element) != :added {
@@ -35,6 +46,7 @@ pub fn Coordinator.report_invalid(edit self, job: Job, details: Str) fails JobEr
 pub fn Coordinator.roll_back(edit self) fails RollbackError {
   claim if succeeds { @status is :rolling_back(_) } else { identical(self, old self) }
   claim if old @status is :rolling_back(_) { identical(self, old self) }
+  claim if old @status is :applying and succeeds { @status is :rolling_back(:requested) }
   claim succeeds == ((old self).is_busy() and not (old self).would_lose_data())
 
   if not @is_busy() { fail :no_change_in_progress }

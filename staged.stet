@@ -87,6 +87,9 @@ pub type Coordinator {
   claim every pub method except [join, report_version, leave] {
     every process: Text { @version_of(process) == (old self).version_of(process) }
   }
+  claim every pub method except [begin, advance, roll_back, report_invalid] {
+    @status == old @status
+  }
   // Only a report can count toward an element's progress.
   claim every pub method except [report_covered, report_valid] { gains_nothing(old self, self) }
   // No work that was reported is asked for again, unless the change is turned around.
@@ -165,7 +168,12 @@ pub fn Coordinator.plan(self, change: Change) -> List<Step> fails PlanError | Ch
 
 // Begins a change. No process is affected until `advance` publishes its first version.
 pub fn Coordinator.begin(edit self, change: Change) fails PlanError | ChangeInProgress {
-  claim if fails { identical(self, old self) }
+  claim if succeeds {
+    old @status is :idle | :applied | :rolled_back(_) and @status is :applying
+  } else {
+    identical(self, old self)
+  }
+
   claim if succeeds {
     every element: Text {
       @starting_stage(element) == (old self).stage(element)
@@ -214,6 +222,15 @@ pub fn Coordinator.advance(edit self) -> Advance {
     stages.are_adjacent(@stage(element), (old self).stage(element))
   }
 
+  // A change that's going forward takes no element away from where it will end.
+  claim if @status is :applying {
+    every element: Text {
+      @stage(element) == (old self).stage(element)
+        or Int(@stage(element)) - Int((old self).stage(element))
+          == (Int(@final_stage(element)) - Int((old self).stage(element))).sign()
+    }
+  }
+
   // A rollback takes each element one stage back toward where it started, in every version.
   claim if @status.is_reversed() and result is :published(_) {
     every element: Text {
@@ -224,6 +241,16 @@ pub fn Coordinator.advance(edit self) -> Advance {
 
   claim (result is :waiting_for_processes) == not (old @fleet).is_caught_up()
   claim (result is :finished) == not @is_busy()
+  claim if result is :waiting_for_jobs {
+    any element, _ in @plan.entries { @owes_work(element) }
+  }
+
+  // A change ends the way that it was going, and a rollback keeps its cause.
+  claim match old @status {
+    :applying => @status is :applying | :applied
+    :rolling_back(cause) => @status is :rolling_back(kept) | :rolled_back(kept) and kept == cause
+    :idle | :applied | :rolled_back(_) => identical(self, old self)
+  }
 
   if not @is_busy() { return :finished }
   if not @fleet.is_caught_up() { return :waiting_for_processes }
@@ -333,9 +360,7 @@ internal spec fn Coordinator.calls_for(self, duties: Duties) -> Bool {
 
 // The change stands where it did, and no other process has moved.
 spec fn moves_only(process: Str, before: Coordinator, after: Coordinator) -> Bool {
-  fleet.only_changed(process, before.fleet, after.fleet)
-    and identical(after.status, before.status)
-    and after.phase == before.phase
+  fleet.only_changed(process, before.fleet, after.fleet) and after.phase == before.phase
 }
 
 internal spec fn Coordinator.dependencies_of(self, element: Str) -> [Text] {

@@ -3,7 +3,9 @@
 
 import json
 import random
-import staged { Change, Coordinator, Duties, Element, Job, KeyRange, Task }
+import staged {
+  Cause, Change, Coordinator, Duties, Element, Job, KeyRange, Status, Task, Violation,
+}
 
 const names: List<Text> = ["a", "b", "c", "d"]
 const absent = 0
@@ -22,8 +24,10 @@ data Model {
   // The stages of the version before the latest.
   earlier: Map<Text, Int> = Map(),
   depends_on: Map<Text, List<Text>> = Map(),
+  has_begun: Bool = false,
   is_busy: Bool = false,
   is_reversed: Bool = false,
+  cause: Cause = :requested,
   added: List<Text> = [],
   // The versions that this change has left, and those that it has yet to publish.
   behind: List<Map<Text, Int>> = [],
@@ -66,6 +70,7 @@ fn Model.begin(edit self, change: Change) -> Bool {
     processes: @processes,
     stages: @stages,
     depends_on,
+    has_begun: true,
     is_busy: true,
     added,
     ahead,
@@ -75,6 +80,15 @@ fn Model.begin(edit self, change: Change) -> Bool {
 }
 
 fn Model.is_caught_up(self) -> Bool { @processes.all((_, version) => version == @version) }
+
+fn Model.status(self) -> Status {
+  match (@is_busy, @is_reversed) {
+    (true, false) => :applying
+    (true, true) => :rolling_back(@cause)
+    (false, false) => if @has_begun { :applied } else { :idle }
+    (false, true) => :rolled_back(@cause)
+  }
+}
 
 fn Model.lagging(self) -> List<Text> {
   @processes.keys().filter(process => @processes[process] < @version).sorted()
@@ -230,7 +244,10 @@ fn call_both(edit real: Coordinator, edit model: Model, edit rng: random.Rng) {
       is_fair =
         job.task != :purge and job.version == model.version and model.is_checked(job.element)
       expect (real.report_invalid(job, "bad") succeeds) == is_fair
-      if is_fair { expect model.roll_back() }
+      if is_fair {
+        expect model.roll_back()
+        model.cause = :invalid(Violation { element: job.element, details: "bad" })
+      }
     }
     76 => real = json.decode<Coordinator>(json.encode(real))
     77 => expect (real.roll_back() succeeds) == model.roll_back()
@@ -248,6 +265,7 @@ test "the coordinator agrees with the model" (seed: u64) {
   for _ in 0..1_500 {
     call_both(edit real, edit model, edit rng)
     expect real.version() == model.version and real.is_busy() == model.is_busy
+    expect real.status == model.status()
     expect names.all(name => Int(real.stage(name)) == model.stages[name])
     expect real.jobs().sorted_by(job => job.element[..]) == model.jobs()
     expect real.schema().sorted_by(element => element.name[..]) == model.schema()
