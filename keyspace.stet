@@ -5,7 +5,6 @@
 
 import format
 import json { Json }
-import ./strict
 
 // The keys from `start` up to but not including `end`. With no end, it includes all later keys.
 pub data KeyRange { start: List<u8>, end: List<u8>? = none }
@@ -17,12 +16,21 @@ pub KeyRange is Json {
   }
 
   fn get_from<I: format.Reader of json.In>(edit input: I, levels: format.Levels) -> KeyRange? {
-    sent = try strict.read_record<SentRange, I>(edit input, levels)
+    sent = try SentRange.get_from(edit input, levels)
+    if sent.others != json.Unknown.empty() {
+      return input.read_or_unfit(none, "must have no unknown field")
+    }
+
     KeyRange { start: sent.start, end: sent.end }
   }
 }
 
-data SentRange is Json { start: List<u8>, end: List<u8>? }
+// `others` collects the fields that a reader would otherwise skip.
+data SentRange is Json {
+  start: List<u8>,
+  end: List<u8>?,
+  others: json.Unknown = json.Unknown.empty(),
+}
 
 pub fn KeyRange.all() -> KeyRange {
   claim every key: List<u8> { result.has(key) }

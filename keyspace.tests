@@ -47,6 +47,7 @@ test "a range with misspelled fields isn't read as every key" {
     `{"from":"YQ==","to":"Yg=="}`,
     `{"start":"","stop":"bQ=="}`,
     `{"start":"","End":"bQ=="}`,
+    `{"start":"","others":{}}`,
     `{"begin":"bQ=="}`,
     `{}`,
   )

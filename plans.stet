@@ -4,7 +4,6 @@ import format
 import graph
 import json { Json }
 import ./stages { Stage }
-import ./strict
 
 // An index, a field, a constraint or anything else that processes have to keep up to date. It
 // depends on the elements that it's computed from.
@@ -17,12 +16,20 @@ pub Element is Json {
   }
 
   fn get_from<I: format.Reader of json.In>(edit input: I, levels: format.Levels) -> Element? {
-    sent = try strict.read_record<SentElement, I>(edit input, levels)
+    sent = try SentElement.get_from(edit input, levels)
+    if sent.others != json.Unknown.empty() {
+      return input.read_or_unfit(none, "must have no unknown field")
+    }
+
     Element { name: sent.name, depends_on: sent.depends_on }
   }
 }
 
-data SentElement is Json { name: Text, depends_on: List<Text> = [] }
+data SentElement is Json {
+  name: Text,
+  depends_on: List<Text> = [],
+  others: json.Unknown = json.Unknown.empty(),
+}
 
 pub data Change { add: List<Element> = [], drop: List<Text> = [] }
 
@@ -33,12 +40,20 @@ pub Change is Json {
   }
 
   fn get_from<I: format.Reader of json.In>(edit input: I, levels: format.Levels) -> Change? {
-    sent = try strict.read_record<SentChange, I>(edit input, levels)
+    sent = try SentChange.get_from(edit input, levels)
+    if sent.others != json.Unknown.empty() {
+      return input.read_or_unfit(none, "must have no unknown field")
+    }
+
     Change { add: sent.add, drop: sent.drop }
   }
 }
 
-data SentChange is Json { add: List<Element> = [], drop: List<Text> = [] }
+data SentChange is Json {
+  add: List<Element> = [],
+  drop: List<Text> = [],
+  others: json.Unknown = json.Unknown.empty(),
+}
 
 pub type PlanError =
   | duplicate_element(Text)
