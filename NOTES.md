@@ -11,6 +11,9 @@
   show up in a later element of the same name, so here a purge has to cover every key first.
 - **Does a drop pass through the backfill stage?** The spec asks that of a rollback, and a drop does
   the same here. It costs one version, and no backfill job is handed out.
+- **Should an open range have to say so?** In JSON, a range with no `end` at all is open, as senders
+  and saved coordinators already write it. So an `end` that's lost on the way, and not just misnamed,
+  still covers too many keys. Requiring `"end":null` would stop that, but would break those senders.
 
 ## Rules that must always hold
 1. My running processes are never more than one version apart.
@@ -20,6 +23,7 @@
 5. A rollback passes through the same stages in reverse, and leaves me the schema that I had.
 6. Nothing is purged while a process may still write it, or forgotten before it's purged.
 7. No element is ever at a later stage than one that it depends on.
+8. A misnamed field in a save or a message is refused, and never read as less work to do.
 
 ## Other rules
 - Only one change runs at a time. It's over when every process runs its last version, and `advance`
@@ -38,3 +42,5 @@
 - One change can't drop and add the same name. Naming a drop twice is the same as naming it once.
 - Dropping an element doesn't drop its dependents. The change is refused unless it names them too.
 - An empty change finishes without a new version.
+- In JSON, a range, a change or an element with an unknown field is refused. A change or an element
+  may leave out a list that's empty, but duties and a saved coordinator need all their fields.

@@ -95,30 +95,52 @@ leave the last one open with `KeyRange.starting_at(key)`. For unsigned numbers, 
 These hold for any order of calls. They're about what the coordinator says, and take your reports at
 their word.
 
-- Processes that have joined are never more than one version apart. An element moves at most one
-  stage in each version, and a version's duties don't change while a process runs it.
+- A process counts as running the version that it joined at or last reported, until it leaves.
+  Processes are never more than one version apart, and `lagging` names just those that are behind.
+- An element moves at most one stage in each version. Duties name the version that they're for, and
+  don't change while a process runs it.
 - Whatever one process is told to read, all are told to write. Whatever one is told to write, all
   are told to delete.
 - A backfill is open only while every process is told to write the element, and a purge only while
   none is.
+- `jobs` lists just the open jobs, and `remaining_keys` just the keys that a job still needs, in
+  order. A report takes away the keys in its range, and no others.
 - A new element is readable only if every key was reported as backfilled, it then passed validation,
   and it has been written ever since.
 - An element is absent only if every key was reported as purged after the last version that wrote it
   went out of use.
+- An element keeps the dependencies that you declared, `schema` returns them, and it's never at a
+  later stage than one of them. Its backfill opens only after they're valid, and their purges only
+  after its own.
 - A failure that's reported for an open backfill or validation starts a rollback. Each version of a
-  rollback takes every element one stage back, until it's where it started. `roll_back` is refused
-  only if no change is in progress, a new element is public or an old one has missed writes.
-- A change that finishes has added and dropped exactly what it named, or has changed no stage at all.
-- No element is at a later stage than a dependency that the plan holds for it. That the plan holds
-  the dependencies that you declared is only tested.
+  rollback takes every element one stage back, until it's where it started. A rollback keeps its
+  cause, and can't be turned forward. `roll_back` is refused only if no change is in progress, a new
+  element is public or an old one has missed writes.
+- A change can't begin during another. One that finishes has added and dropped exactly what it
+  named, or has changed no stage at all.
+- `advance` waits for processes just when one is behind, and for jobs only while an element has yet
+  to pass validation or be purged.
+
+The proofs stop in three places. They don't say that a change is ever accepted, or that a job ever
+opens. They take what a process does in each stage from the table in stages.stet. And those about
+earlier calls follow one coordinator from `Coordinator.new`, and not through a save and a restore.
+
+## What's checked at run time
+
+- A restored coordinator has to have every field, and its stages, processes, dependencies and key
+  ranges have to fit together. That can't tell an old or carefully edited copy from the real one.
+- `plan` panics if the graph library fails to order a change that it found no cycle in, and
+  `advance` panics if version numbers run out.
 
 ## What's only tested
 
-- That fair changes are accepted and do finish, that cycles are refused, and that jobs come in
-  dependency order. These are compared with a slow model.
+- That fair changes are accepted and do finish, that cycles are refused, and that each job opens as
+  soon as it can. These are compared with a slow model.
 - That the data stays right. A small store with a field and an index is run by processes at mixed
   versions, through adds, drops and rollbacks.
-- The steps that `plan` returns, and saving and restoring. A restored coordinator is checked as it's
-  read, but that can't tell an old or edited copy from the real one.
+- The table of stages, which is tested in full, and the wording of refusals.
+- That the steps that `plan` returns are the ones that the change then takes.
+- JSON: that a coordinator is restored as it was saved, even by the first release, and that a save
+  or a message with a misnamed field is refused.
 - Size. test/large.stet adds and drops 100,000 elements, with 100,000 processes and as many ranges,
   in about two seconds.
