@@ -3,11 +3,9 @@ import staged {
   Cause, Change, ChangeInProgress, Coordinator, Duties, Element, Job, KeyRange, Stage, Task,
   Violation,
 }
-
-const schema: List<Element> = [
-  Element { name: "fax" },
-  Element { name: "by_fax", depends_on: ["fax"] },
-]
+import ./helpers {
+  add_email, after_steps, catch_up, drop_fax, finish_jobs, job_for, replace_fax, schema,
+}
 
 test "a process that joins is told to use the whole schema" {
   var coordinator = Coordinator.new(schema)
@@ -27,46 +25,6 @@ test "a change can be planned without beginning it" {
   coordinator = Coordinator.new(schema)
   expect coordinator.plan(Change { drop: ["by_fax"] }).size == 4
   expect coordinator.plan(Change { drop: ["fax"] }) fails :missing_dependency(_)
-}
-
-const add_email = Change {
-  add: [Element { name: "by_email", depends_on: ["email"] }, Element { name: "email" }],
-}
-
-const drop_fax = Change { drop: ["fax", "by_fax"] }
-
-// Ann and Bo are running, and the change has published this many versions. Nobody has reported the
-// last of them.
-fn after_steps(change: Change, count: Int) -> Coordinator {
-  var coordinator = Coordinator.new(schema)
-  for process in ["ann", "bo"] { _ = coordinator.join(process) }
-  coordinator.begin(change)
-  for _ in 0..count {
-    catch_up(edit coordinator)
-    finish_jobs(edit coordinator)
-    expect coordinator.advance() is :published(_)
-  }
-
-  coordinator
-}
-
-fn catch_up(edit coordinator: Coordinator) {
-  for process in coordinator.lagging() {
-    coordinator.report_version(process, coordinator.version())
-  }
-}
-
-fn finish_jobs(edit coordinator: Coordinator) {
-  while coordinator.jobs() is [job, ..] {
-    match job.task {
-      :backfill | :purge => coordinator.report_covered(job, KeyRange.all())
-      :validate => coordinator.report_valid(job)
-    }
-  }
-}
-
-fn job_for(coordinator: Coordinator, task: Task, element: Str) -> Job {
-  Job { task, element, version: coordinator.version() }
 }
 
 test "the next version waits for the slowest process, or for it to leave" {
@@ -177,8 +135,6 @@ test "an empty change finishes without a new version" {
   var coordinator = after_steps(Change {}, 0)
   expect coordinator.advance() == :finished and coordinator.version() == 1
 }
-
-const replace_fax = Change { add: add_email.add, drop: drop_fax.drop }
 
 // Finishes the change, and returns the stages that the element takes from here on.
 fn stages_ahead(edit coordinator: Coordinator, element: Str) -> List<Stage> {

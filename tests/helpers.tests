@@ -1,0 +1,50 @@
+// A small schema, three changes to it, and ways to get partway through one.
+
+import staged { Change, Coordinator, Element, Job, KeyRange, Task }
+
+pub const schema: List<Element> = [
+  Element { name: "fax" },
+  Element { name: "by_fax", depends_on: ["fax"] },
+]
+
+pub const add_email = Change {
+  add: [Element { name: "by_email", depends_on: ["email"] }, Element { name: "email" }],
+}
+
+pub const drop_fax = Change { drop: ["fax", "by_fax"] }
+
+pub const replace_fax = Change { add: add_email.add, drop: drop_fax.drop }
+
+// Ann and Bo are running, and the change has published this many versions. Nobody has reported the
+// last of them.
+pub fn after_steps(change: Change, count: Int) -> Coordinator {
+  var coordinator = Coordinator.new(schema)
+  for process in ["ann", "bo"] { _ = coordinator.join(process) }
+  coordinator.begin(change)
+  for _ in 0..count {
+    catch_up(edit coordinator)
+    finish_jobs(edit coordinator)
+    expect coordinator.advance() is :published(_)
+  }
+
+  coordinator
+}
+
+pub fn catch_up(edit coordinator: Coordinator) {
+  for process in coordinator.lagging() {
+    coordinator.report_version(process, coordinator.version())
+  }
+}
+
+pub fn finish_jobs(edit coordinator: Coordinator) {
+  while coordinator.jobs() is [job, ..] {
+    match job.task {
+      :backfill | :purge => coordinator.report_covered(job, KeyRange.all())
+      :validate => coordinator.report_valid(job)
+    }
+  }
+}
+
+pub fn job_for(coordinator: Coordinator, task: Task, element: Str) -> Job {
+  Job { task, element, version: coordinator.version() }
+}
