@@ -1,7 +1,8 @@
 // What's read back from a saved coordinator, and which damaged copies are refused.
 
 import json
-import staged { Coordinator, Job, KeyRange }
+import staged { Change, Coordinator, Job, KeyRange }
+import ./helpers { add_email, after_steps, catch_up, drop_fax, finish_jobs, replace_fax }
 
 // The first release wrote this, in the middle of a backfill. Later ones have to go on reading it.
 const mid_backfill = `{"status":"applying",`
@@ -35,4 +36,73 @@ test "a saved coordinator with a missing field is refused" {
       expect json.try_decode<Coordinator>(saved.replace(name, `"lost":`)) is none
     }
   }
+}
+
+// Sets the value at a path of names, such as "fleet behind", or removes it if there's no value.
+fn damage(edit save: json.Tree, path: Str, value: Str?) {
+  names = path.words().list()
+  if value is some(text) {
+    expect save.put_at(names, json.decode<json.Tree>(text))
+  } else {
+    expect save.remove_at(names) is not none
+  }
+}
+
+// The coordinator's own save has to be restored, so that only the damage explains the refusal.
+fn expect_refused(coordinator: Coordinator, path: Str, value: Str?) {
+  var save = json.decode<json.Tree>(json.encode(coordinator))
+  expect json.try_decode<Coordinator>(save.json()) is not none
+  damage(edit save, path, value)
+  expect json.try_decode<Coordinator>(save.json()) is none
+}
+
+const all_keys = `{"ranges":[{"start":""}]}`
+const half_the_keys = `{"ranges":[{"start":"bQ=="}]}`
+const no_keys = `{"ranges":[]}`
+
+fn rolling_back(change: Change, steps: Int) -> Coordinator {
+  var coordinator = after_steps(change, steps)
+  coordinator.roll_back()
+  coordinator
+}
+
+test "a save is refused if it has backfilled keys before the backfill could open" {
+  (steps, element) = each((0, "by_email"), (1, "by_email"), (2, "email"), (3, "by_email"))
+  keys: Str? = each(some(half_the_keys), some(no_keys), none)
+  expect_refused(after_steps(add_email, steps), "unverified {element}", keys)
+}
+
+test "a save is refused if it has purged keys while a process may still write them" {
+  (coordinator, element) = each(
+    (after_steps(drop_fax, 0), "by_fax"),
+    (after_steps(drop_fax, 3), "by_fax"),
+    (after_steps(replace_fax, 3), "by_fax"),
+    (rolling_back(add_email, 2), "by_email"),
+  )
+
+  keys: Str? = each(some(half_the_keys), none)
+  expect_refused(coordinator, "unpurged {element}", keys)
+}
+
+test "a save is refused if its purges are out of order, never end, or were skipped" {
+  var purging = after_steps(drop_fax, 3)
+  catch_up(edit purging)
+  (coordinator, path, keys) = each(
+    (purging, "unpurged fax", half_the_keys),
+    (purging, "unpurged by_fax", no_keys),
+    (after_steps(drop_fax, 4), "unpurged by_fax", all_keys),
+  )
+
+  expect_refused(coordinator, path, keys)
+}
+
+test "a save is refused if those that are behind run a version that the change never left" {
+  (coordinator, previous) = each(
+    (after_steps(add_email, 1), "writing_new"),
+    (after_steps(add_email, 3), "switched"),
+    (after_steps(add_email, 4), "switched"),
+    (rolling_back(add_email, 3), "switched"),
+  )
+
+  expect_refused(coordinator, "previous", json.quote(previous))
 }
