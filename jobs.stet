@@ -77,6 +77,9 @@ fn Coordinator.can_purge(self, element: Str) -> Bool {
 // Returns the keys that a backfill or a purge has yet to cover, in order.
 pub fn Coordinator.remaining_keys(self, job: Job) -> List<KeyRange> fails JobError {
   claim succeeds == (@is_open(job) and job.task != :validate)
+
+  // A worker that's given no keys would report none, and the job would never end.
+  claim if succeeds { not result.is_empty() }
   claim if succeeds {
     every key: List<u8> {
       result.any(range => range.has(key)) == not @counts_as_covered(job, key)

@@ -71,6 +71,46 @@ pub proof fn a_rollback_loses_no_data(coordinator: Coordinator) {
   claim if coordinator.status is :rolling_back(_) { not coordinator.would_lose_data() }
 }
 
+// A restore can make any coordinator that its type allows, so these hold for a damaged save too.
+// Work counts as done only if its job could have opened.
+pub proof fn no_backfill_counts_too_early(
+  coordinator: Coordinator,
+  element: Text,
+  dependency: Text,
+  key: List<u8>,
+) {
+  claim if coordinator.starting_stage(element) == :absent
+      and coordinator.counts_as_filled(element, key) {
+    coordinator.stage(element) is :backfill | :public
+      and (not coordinator.dependencies_of(element).has(dependency)
+        or coordinator.counts_as_valid(dependency))
+  }
+}
+
+pub proof fn no_purge_counts_too_early(
+  coordinator: Coordinator,
+  element: Text,
+  dependent: Text,
+  key: List<u8>,
+) {
+  claim if coordinator.counts_as_purged(element, key) {
+    not is_written_anywhere(coordinator, element)
+      and (not coordinator.dependencies_of(dependent).has(element)
+        or coordinator.counts_as_purged(dependent, key))
+  }
+}
+
+pub proof fn no_version_reads_what_is_unfinished(
+  coordinator: Coordinator,
+  version: Int,
+  element: Text,
+  key: List<u8>,
+) {
+  claim if coordinator.duties(version) returns duties and duties.to_read.has(element) {
+    coordinator.counts_as_filled(element, key) and coordinator.counts_as_valid(element)
+  }
+}
+
 // The remaining laws follow one process or one element through any series of calls, which may span
 // many changes and rollbacks. They keep their own record of the calls that were accepted.
 
