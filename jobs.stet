@@ -121,6 +121,7 @@ pub fn Coordinator.report_covered(edit self, job: Job, keys: KeyRange) fails Job
   match job.task {
     :backfill => @unverified[job.element].remove(keys)
     :purge => {
+      prove every other, _ in @unpurged { not @plan.dependencies_of(other).has(job.element) }
       @unpurged[job.element].remove(keys)
       if @unpurged[job.element].is_empty() { _ = @unpurged.swap_remove(job.element) }
     }
@@ -158,6 +159,11 @@ fn all_keys_of(plan: Plan, role: Role) -> Map<Text, KeySet> {
   }
 
   pending
+}
+
+// Whether the element still has every key left to cover.
+fn is_untouched(pending: Map<Text, KeySet>, element: Str) -> Bool {
+  pending.get(element) is some(keys) and keys == KeySet.all()
 }
 
 // Whether the coordinator would let this key of the element be read with no further backfill.

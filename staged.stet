@@ -62,7 +62,8 @@ ChangeInProgress is Shown {
   fn text(self) -> Text { "another change is still in progress" }
 }
 
-// No field has a default, or a saved copy that had lost one would pass for having no work left.
+// No field has a default, or a saved copy that had lost one would pass for having no work left. A
+// restore tests the claims about the fields, so they rule out progress that can't have been made.
 pub type Coordinator {
   pub readonly status: Status,
   fleet: Fleet,
@@ -78,10 +79,42 @@ pub type Coordinator {
   claim -1 <= Int(@phase) - Int(@previous) <= 1
   claim Int(@plan.first_phase()) <= Int(@phase) <= Int(@plan.last_phase())
   claim @status.is_busy() or (@fleet.is_caught_up() and @phase == @status.goal(@plan))
-  claim not @status.is_reversed() or @plan.is_reversible(@phase)
+  // Those that are behind run a version that the change has left, and no rollback went too far.
+  claim not @status.is_reversed()
+    or (@plan.is_reversible(@phase) and @plan.is_reversible(@previous))
+  claim @status.is_reversed() or Int(@previous) <= Int(@phase)
+  claim @previous != @phase or (@phase == @plan.first_phase() and @fleet.is_caught_up())
+  // The work that's left is for this change, and none of it is overdue.
   claim not @phase.added.is_read or @unverified.is_empty()
   claim every element, _ in @unverified { @plan.role(element) == :added }
-  claim every element, _ in @unpurged { @plan.role(element) == @status.leaving_role() }
+  claim every element, keys in @unpurged {
+    @plan.role(element) == @status.leaving_role() and not keys.is_empty()
+  }
+  claim @phase.stage(@status.leaving_role()) != :absent
+    or @previous == @phase
+    or @unpurged.is_empty()
+  // No key has been covered for a job that can't have opened yet.
+  claim every element, entry in @plan.entries {
+    if entry.role == :added
+        and not @status.is_reversed()
+        and (Int(@phase.added) < Int(Stage.backfill)
+          or entry.depends_on.any(dependency => @unverified.has(dependency))) {
+      is_untouched(@unverified, element)
+    }
+  }
+  claim every element, entry in @plan.entries {
+    if entry.role == @status.leaving_role()
+        and (@phase.stage(entry.role).is_written
+          or (@phase.stage(entry.role).is_deleted and not @fleet.is_caught_up())) {
+      is_untouched(@unpurged, element)
+    }
+  }
+  claim every element, _ in @unpurged {
+    every dependency in @plan.dependencies_of(element) {
+      @plan.role(dependency) == :kept or is_untouched(@unpurged, dependency)
+    }
+  }
+  // Each call leaves alone what isn't its business.
   claim every pub method except [begin] { identical(@plan, old @plan) }
   claim every pub method except [advance] { @version() == (old self).version() }
   claim every pub method except [join, report_version, leave] {
