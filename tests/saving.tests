@@ -106,3 +106,15 @@ test "a save is refused if those that are behind run a version that the change n
 
   expect_refused(coordinator, "previous", json.quote(previous))
 }
+
+test "a save is refused if its elements depend on each other" {
+  (change, first, second) = each((add_email, "email", "by_email"), (drop_fax, "fax", "by_fax"))
+  var save = json.decode<json.Tree>(json.encode(after_steps(change, 1)))
+  damage(edit save, "plan entries {first} depends_on", json.encode([second]))
+  damage(edit save, "plan dependents {second}", json.encode([first]))
+  expect json.try_decode<Coordinator>(save.json()) is none
+}
+
+test "a save is refused if it lists a dependent that has no such dependency" {
+  expect_refused(after_steps(drop_fax, 1), "plan dependents by_fax", each(`["fax"]`, `["by_fax"]`))
+}
