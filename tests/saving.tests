@@ -1,8 +1,9 @@
 // What's read back from a saved coordinator, and which damaged copies are refused.
 
 import json
+import random
 import staged { Change, Coordinator, Job, KeyRange }
-import ./helpers { add_email, after_steps, catch_up, drop_fax, finish_jobs, replace_fax }
+import ./helpers { add_email, after_steps, catch_up, drop_fax, replace_fax }
 
 // The first release wrote this, in the middle of a backfill. Later ones have to go on reading it.
 const mid_backfill = `{"status":"applying",`
@@ -117,4 +118,83 @@ test "a save is refused if its elements depend on each other" {
 
 test "a save is refused if it lists a dependent that has no such dependency" {
   expect_refused(after_steps(drop_fax, 1), "plan dependents by_fax", each(`["fax"]`, `["by_fax"]`))
+}
+
+const elements: List<Text> = ["fax", "by_fax", "email", "by_email"]
+
+const phases =
+  "unchanged deleting_new writing_new filling_new switched writing_old deleting_old changed"
+
+fn one_of(edit rng: random.Rng, words: Str) -> Text {
+  choices = words.words().list()
+  choices[rng.below(choices.size)]
+}
+
+// Gives one part of a save another value that's well formed.
+fn damage_at_random(edit save: json.Tree, edit rng: random.Rng) {
+  name = elements[rng.below(elements.size)]
+  other = elements[rng.below(elements.size)]
+  work = one_of(edit rng, "unverified unpurged")
+  match rng.below(8) {
+    0 => damage(
+      edit save,
+      "status",
+      one_of(edit rng, `"idle" "applying" "applied" {"rolling_back":"requested"}`),
+    )
+    1 => damage(edit save, one_of(edit rng, "phase previous"), json.quote(one_of(edit rng, phases)))
+    2 => damage(edit save, "fleet behind", one_of(edit rng, `[] ["cy"]`))
+    3 => damage(
+      edit save,
+      "{work} {name}",
+      one_of(edit rng, "{all_keys} {half_the_keys} {no_keys}"),
+    )
+    4 => _ = save.remove_at([work, name])
+    5 => damage(
+      edit save,
+      "plan entries {name} role",
+      json.quote(one_of(edit rng, "kept added dropped")),
+    )
+    else => {
+      _ = save.push_at(["plan", "dependents", other], json.from_text(name))
+      if rng.below(2) == 0 {
+        _ = save.push_at(["plan", "entries", name, "depends_on"], json.from_text(other))
+      }
+    }
+  }
+}
+
+// Does just the work that's asked for, which has to be enough to end the change.
+fn expect_to_finish(edit coordinator: Coordinator) {
+  for _ in 0..20 {
+    catch_up(edit coordinator)
+    for job in coordinator.jobs() {
+      match job.task {
+        :backfill | :purge => for keys in coordinator.remaining_keys(job) {
+          coordinator.report_covered(job, keys)
+        }
+        :validate => coordinator.report_valid(job)
+      }
+    }
+
+    if coordinator.advance() == :finished { break }
+  }
+
+  expect coordinator.begin(Change {}) succeeds
+}
+
+test "a damaged save is refused, or else its change ends and another can begin" (seed: u64) {
+  var rng = random.new(seed)
+  for (change, step_count) in [(add_email, 4), (drop_fax, 4), (replace_fax, 7)] {
+    for steps in 0..=step_count {
+      var coordinator = after_steps(change, steps)
+      if rng.below(3) == 0 {
+        coordinator.roll_back() catch :too_late {}
+      }
+
+      var save = json.decode<json.Tree>(json.encode(coordinator))
+      for _ in 0..=rng.below(3) { damage_at_random(edit save, edit rng) }
+      var restored = json.try_decode<Coordinator>(save.json()) else continue
+      expect_to_finish(edit restored)
+    }
+  }
 }
