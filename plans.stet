@@ -115,7 +115,28 @@ pub type Plan { pub readonly entries: Map<Text, Entry>, dependents: Map<Text, Se
     every dependency in entry.depends_on { is_linked(@dependents, dependency, name) }
   }
 
-pub Plan is Json
+// A saved plan is checked like a new one. With a cycle or a false dependent, its jobs would wait
+// for each other for ever.
+pub Plan is Json {
+  fn put_to(self, edit out: json.Out, levels: format.Levels) {
+    SavedPlan { entries: @entries, dependents: @dependents }.put_to(edit out, levels)
+  }
+
+  fn get_from<I: format.Reader of json.In>(edit input: I, levels: format.Levels) -> Plan? {
+    SavedPlan { entries, dependents } = try SavedPlan.get_from(edit input, levels)
+    plan = Plan.of(entries) catch _ {
+      return input.read_or_unfit(none, "must have no missing dependency, and no cycle")
+    }
+
+    if plan.dependents != dependents {
+      return input.read_or_unfit(none, "must list just the dependents that its entries have")
+    }
+
+    plan
+  }
+}
+
+data SavedPlan is Json { entries: Map<Text, Entry>, dependents: Map<Text, Set<Text>> }
 
 fn is_linked(dependents: Map<Text, Set<Text>>, dependency: Str, dependent: Str) -> Bool {
   dependents.get(dependency) is some(names) and names.has(dependent)
@@ -172,6 +193,10 @@ pub fn Plan.new(schema: [Element], change: Change) -> Plan fails PlanError {
   }
 
   declare(edit entries, change.add, :added)
+  Plan.of(entries)
+}
+
+fn Plan.of(take entries: Map<Text, Entry>) -> Plan fails PlanError {
   check_dependencies(entries)
   if dependency_order(entries) is :cycle(names) { fail :dependency_cycle(names) }
   Plan { dependents: find_dependents(entries), entries }
