@@ -1,6 +1,7 @@
 #!/bin/sh
-# Adds the package to an empty project, and reads a report there. `stet add` checks the package
-# without its own callers, so it can refuse code that `stet prove` accepts here.
+# Adds the package to an empty project, and there reads a report and runs the README's example.
+# `stet add` checks the package without its own callers, so it can refuse code that `stet prove`
+# accepts here.
 set -eu
 
 package=$PWD
@@ -28,3 +29,16 @@ diff - printed <<'END'
 {"keys":{"start":"","end":"bQ=="}}
 "keys": must have no unknown field
 END
+
+sed -n '/^```stet$/,/^```$/{/^```/!p;}' "$package/README.md" > example
+
+cp example src/main.stet
+stet run src/main.stet > printed
+echo "version 5 reads email and by_email" | diff - printed
+
+# Callers copy the example, so it has to finish a rollback that begins while another job is listed.
+sed -e 's/add: \[/add: [Element { name: "by_age" }, /' \
+  -e 's/report_valid(job)/report_invalid(job, "why")/' example > src/main.stet
+grep -q by_age src/main.stet
+stet run src/main.stet > printed
+echo "version 7 reads email" | diff - printed
