@@ -26,6 +26,7 @@ fn main() {
 
     // Do each job on your store, and then report it.
     for job in coordinator.jobs() {
+      if not coordinator.is_open(job) { continue }  // A failed validation closes the other jobs.
       match job.task {
         :backfill | :purge => for keys in coordinator.remaining_keys(job) {
           coordinator.report_covered(job, keys)
