@@ -14,6 +14,12 @@
 - **Should an open range have to say so?** In JSON, a range with no `end` at all is open, as senders
   and saved coordinators already write it. So an `end` that's lost on the way, and not just misnamed,
   still covers too many keys. Requiring `"end":null` would stop that, but would break those senders.
+- **Should a process that joins get a token?** It's known only by its name, so a `leave` that's
+  repeated after that name has joined again drops a live process, and the change goes on without it.
+  A token would stop that, but would change the calls. For now each run needs its own name.
+- **Should a restore from an older save be noticed?** It isn't, so a version number can be published
+  twice with different duties, and a process may read what the others no longer write. To notice it,
+  a process would have to report a fingerprint of its duties with its version.
 
 ## Rules that must always hold
 1. My running processes are never more than one version apart.
@@ -24,6 +30,7 @@
 6. Nothing is purged while a process may still write it, or forgotten before it's purged.
 7. No element is ever at a later stage than one that it depends on.
 8. A misnamed field in a save or a message is refused, and never read as less work to do.
+9. A save is refused if it shows work done before that could begin, or a change that can't end.
 
 ## Other rules
 - Only one change runs at a time. It's over when every process runs its last version, and `advance`
@@ -31,7 +38,7 @@
 - Version numbers only go up, through rollbacks too. `duties` refuses a version that's older than
   the latest once nobody runs it.
 - A process joins at the latest version. Its name can't join again until it has left, and a report
-  from it after it has left is refused. Leaving twice does nothing.
+  from it after it has left is refused. Leaving twice in a row does nothing.
 - A process may repeat its version, but a report of an earlier one is refused.
 - A job lasts for one version. A report for one that's done, or from another version, is refused.
   But `report_invalid` counts until the next version is published, even if the element had passed.

@@ -85,11 +85,13 @@ leave the last one open with `KeyRange.starting_at(key)`. For unsigned numbers, 
 - Report a version only after that process has finished all its transactions and jobs under earlier
   ones. Give a job only to a process that runs `job.version`.
 - Call `leave` only for a process that can't write any more, such as one whose lease has run out.
-  Until then, a silent process holds the change up.
+  Until then, a silent process holds the change up. Give each run of a process a new name, or a
+  late `leave` for the last run would let the change go on without this one.
 - Backfill each row in a transaction with that row, so that a newer write isn't overwritten.
 - Keep one coordinator. To survive a restart, save `json.encode(coordinator)` after each call that
-  changes it, before any process hears the answer. `Duties`, `Job`, `KeyRange` and `Change` have
-  JSON too.
+  changes it, before any process hears the answer. Restore only the latest save, since an older one
+  would give a version number a second meaning. `Duties`, `Job`, `KeyRange` and `Change` have JSON
+  too.
 
 ## What's proved
 
@@ -105,7 +107,11 @@ their word.
 - A backfill is open only while every process is told to write the element, and a purge only while
   none is.
 - `jobs` lists just the open jobs, and `remaining_keys` just the keys that a job still needs, in
-  order. A report takes away the keys in its range, and no others.
+  order. An open backfill or purge always has some. A report takes away the keys in its range, and
+  no others.
+- Even in a coordinator that's restored from a damaged save, no key counts as backfilled or purged
+  before its stage and its dependencies allow that job, and no process reads an element that has
+  work left.
 - A new element is readable only if every key was reported as backfilled, it then passed validation,
   and it has been written ever since.
 - An element is absent only if every key was reported as purged after the last version that wrote it
@@ -128,8 +134,9 @@ earlier calls follow one coordinator from `Coordinator.new`, and not through a s
 
 ## What's checked at run time
 
-- A restored coordinator has to have every field, and its stages, processes, dependencies and key
-  ranges have to fit together. That can't tell an old or carefully edited copy from the real one.
+- A restored coordinator has to have every field, and its stages, processes, dependencies and
+  progress have to fit together. That can't tell the real save from an older one, or from one that
+  has lost a process, or the keys of a job that has opened.
 - `plan` panics if the graph library fails to order a change that it found no cycle in, and
   `advance` panics if version numbers run out.
 
@@ -141,7 +148,9 @@ earlier calls follow one coordinator from `Coordinator.new`, and not through a s
   versions, through adds, drops and rollbacks.
 - The table of stages, which is tested in full, and the wording of refusals.
 - That the steps that `plan` returns are the ones that the change then takes.
-- JSON: that a coordinator is restored as it was saved, even by the first release, and that a save
-  or a message with a misnamed field is refused.
+- JSON: that a coordinator is restored as it was saved, even by the first release, that a save or a
+  message with a misnamed field is refused, and that a damaged save is refused or can be finished.
 - Size. test/large.stet adds and drops 100,000 elements, with 100,000 processes and as many ranges,
-  in about two seconds.
+  in about two seconds. Two things take time with the square of their size: a chain of elements
+  that each depend on the next (6 s for 8,000), and ranges that are reported in a random order
+  (100 s for a million, against 0.2 s from a thousand workers that each go in order).
