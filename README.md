@@ -110,8 +110,8 @@ their word.
   order. An open backfill or purge always has some. A report takes away the keys in its range, and
   no others.
 - Even in a coordinator that's restored from a damaged save, no key counts as backfilled or purged
-  before its stage and its dependencies allow that job, and no process reads an element that has
-  work left.
+  before its stage and its dependencies allow that job, and no process is told to read an element
+  that has yet to be backfilled or validated.
 - A new element is readable only if every key was reported as backfilled, it then passed validation,
   and it has been written ever since.
 - An element is absent only if every key was reported as purged after the last version that wrote it
