@@ -1,4 +1,4 @@
-// A small schema, three changes to it, and ways to get partway through one.
+// Two small schemas, changes to them, and ways to get partway through one.
 
 import staged { Change, Coordinator, Element, Job, KeyRange, Task }
 
@@ -48,3 +48,8 @@ pub fn finish_jobs(edit coordinator: Coordinator) {
 pub fn job_for(coordinator: Coordinator, task: Task, element: Str) -> Job {
   Job { task, element, version: coordinator.version() }
 }
+
+// The schema is email, and this change adds an index on it.
+pub fn with_email() -> Coordinator { Coordinator.new([Element { name: "email" }]) }
+
+pub const add_index = Change { add: [Element { name: "by_email", depends_on: ["email"] }] }
