@@ -170,6 +170,25 @@ pub fn no_process_is_left_behind(schema: [Element], calls: [Call], process: Text
   true
 }
 
+// Once a run of a process has left, its leaves and reports change nothing, whatever has happened
+// since. This starts from any coordinator, so the run may have come from a save.
+pub fn an_ended_run_changes_nothing(
+  take coordinator: Coordinator,
+  process: Text,
+  calls: [Call],
+  version: Int,
+) -> Bool {
+  claim result
+
+  if coordinator.version_of(process) is none { return true }
+  coordinator.leave(process)
+  for call in calls { _ = make(edit coordinator, call) }
+
+  before = copy coordinator
+  _ = make(edit coordinator, :leave(process))
+  not make(edit coordinator, :report_version(process, version)) and coordinator == before
+}
+
 // An element keeps the dependencies that it was last declared with, and is never at a later stage
 // than one of them.
 pub fn nothing_is_ahead_of_a_declared_dependency(

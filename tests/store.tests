@@ -47,6 +47,8 @@ data World {
   coordinator: Coordinator,
   store: Store = Store {},
   processes: Map<Text, Process> = Map(),
+  // The runs that have left. Their messages may arrive at any time, and any number of times.
+  ended: List<Text> = [],
 }
 
 // Frequent writes would soon mend a damaged row, so only one in `quietness` is made.
@@ -80,7 +82,18 @@ fn World.act(edit self, edit rng: random.Rng, quietness: Int) {
     } else {
       _ = @processes.swap_remove(name)
       @coordinator.leave(name)
+      @ended.push(name)
     }
+  }
+}
+
+// A run that was evicted may still hear of new versions, and report them.
+fn World.deliver_late_message(edit self, edit rng: random.Rng) {
+  name = rng.choice(@ended) else return
+  if rng.below(2) == 0 {
+    @coordinator.leave(name)
+  } else {
+    @coordinator.report_version(name, @coordinator.version()) catch _ {}
   }
 }
 
@@ -108,7 +121,8 @@ fn World.begin_any_change(edit self, edit rng: random.Rng) {
 
 fn World.expect_consistent(self) {
   whole_index = Set.of(@store.rows.map((row, value) => (value, row)))
-  for _, process in @processes {
+  for name, process in @processes {
+    expect @coordinator.version_of(name) is some(counted) and counted <= process.duties.version
     if process.duties.to_read.has("field") { expect @store.field == @store.rows }
     if process.duties.to_read.has("index") { expect @store.index == whole_index }
     if not process.duties.to_delete.has("field") { expect @store.field.is_empty() }
@@ -122,6 +136,7 @@ fn run(seed: u64, actions: Int, quietness: Int) -> Set<Text> {
   var world = World { coordinator: Coordinator.new([]) }, rng = random.new(seed), seen = Set<Text>()
   for _ in 0..actions {
     world.act(edit rng, quietness)
+    if rng.below(10) == 0 { world.deliver_late_message(edit rng) }
     world.expect_consistent()
     match world.coordinator.status {
       :applied => seen.add("applied, with {world.coordinator.schema().size}")
