@@ -16,7 +16,8 @@ import local/staged { Change, Coordinator, Element, KeyRange }
 
 fn main() {
   var coordinator = Coordinator.new([Element { name: "email" }])
-  var duties = coordinator.join("web-1")
+  web = coordinator.join("web-1")
+  var duties = web.duties
   coordinator.begin(Change { add: [Element { name: "by_email", depends_on: ["email"] }] })
 
   while coordinator.advance() != :finished {

@@ -1,8 +1,8 @@
 // Ann runs version 2, and Bo still runs version 1.
 fn split_fleet() -> Fleet {
   var fleet = Fleet.new()
-  fleet.join("ann")
-  fleet.join("bo")
+  _ = fleet.join("ann")
+  _ = fleet.join("bo")
   fleet.publish()
   fleet.report("ann", 2)
   fleet
@@ -23,7 +23,7 @@ test "a process that has left holds nobody back, and has to join again" {
   fleet.leave("bo")
   expect fleet.is_caught_up()
   expect fleet.report("bo", 2) fails :not_joined("bo")
-  fleet.join("bo")
+  _ = fleet.join("bo")
   expect fleet.version_of("bo") == 2
 }
 

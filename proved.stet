@@ -170,6 +170,26 @@ pub fn no_process_is_left_behind(schema: [Element], calls: [Call], process: Text
   true
 }
 
+// A token that a process has held is never given again, to any name. This starts from any
+// coordinator, so the token may have come from a save.
+pub fn no_token_is_given_twice(
+  take coordinator: Coordinator,
+  holder: Text,
+  calls: [Call],
+  newcomer: Text,
+) -> Bool {
+  claim if succeeds { result }
+
+  token = coordinator.token_of(holder) else return true
+  for call in calls {
+    invariant coordinator.is_spent(token)
+
+    _ = make(edit coordinator, call)
+  }
+
+  coordinator.join(newcomer).token != token
+}
+
 // Once a run of a process has left, its leaves and reports change nothing, whatever has happened
 // since. This starts from any coordinator, so the run may have come from a save.
 pub fn an_ended_run_changes_nothing(

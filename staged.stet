@@ -18,6 +18,7 @@ import ./steps
 
 pub type Stage = stages.Stage
 pub type Version = fleet.Version
+pub type Token = fleet.Token
 pub type ProcessError = fleet.ProcessError
 pub type KeyRange = keyspace.KeyRange
 pub type Element = plans.Element
@@ -38,6 +39,9 @@ pub data Duties is Json {
   // The elements that lose a row's old entry when it's updated or deleted.
   to_delete: Set<Text>,
 }
+
+// What a process starts with. It keeps the token until it leaves.
+pub data Joined is Json { token: Token, duties: Duties }
 
 // How the latest change is going. It's `idle` until the first one begins.
 pub type Status = idle | applying | applied | rolling_back(Cause) | rolled_back(Cause)
@@ -119,6 +123,9 @@ pub type Coordinator {
   claim every pub method except [advance] { @version() == (old self).version() }
   claim every pub method except [join, report_version, leave] {
     every process: Text { @version_of(process) == (old self).version_of(process) }
+  }
+  claim every pub method except [join, leave] {
+    every process: Text { @token_of(process) == (old self).token_of(process) }
   }
   claim every pub method except [begin, advance, roll_back, report_invalid] {
     @status == old @status
@@ -309,18 +316,22 @@ fn Coordinator.has_work_before(self, next: Phase) -> Bool {
   }
 }
 
-// Adds a process, and returns the duties that it starts with. It mustn't touch the data before.
-pub fn Coordinator.join(edit self, process: Str) -> Duties fails ProcessError {
+// Adds a process, and returns its token and its first duties. It mustn't touch the data before.
+pub fn Coordinator.join(edit self, process: Str) -> Joined fails ProcessError {
   claim succeeds == ((old self).version_of(process) is none)
   claim if fails { identical(self, old self) }
   claim if succeeds {
-    @version_of(process) == @version() and result.version == @version() and @calls_for(result)
+    @version_of(process) == @version() and @token_of(process) == result.token
+  }
+
+  claim if succeeds {
+    result.duties.version == @version() and @calls_for(result.duties)
   }
 
   claim moves_only(process, old self, self)
 
-  @fleet.join(process)
-  @duties(@version())
+  token = @fleet.join(process)
+  Joined { token, duties: @duties(@version()) }
 }
 
 // Records that a process runs this version, and has finished all its work under earlier ones.
@@ -342,6 +353,13 @@ pub fn Coordinator.leave(edit self, process: Str) {
 
 // Returns none if the process hasn't joined, or has left.
 pub fn Coordinator.version_of(self, process: Str) -> Version? { @fleet.version_of(process) }
+
+// Returns the token that the name holds now, or none if it isn't joined.
+pub fn Coordinator.token_of(self, process: Str) -> Token? {
+  claim (result is none) == (@version_of(process) is none)
+
+  @fleet.token_of(process)
+}
 
 // Returns the processes that haven't reported the latest version.
 pub fn Coordinator.lagging(self) -> List<Text> {
@@ -381,6 +399,8 @@ internal fn Coordinator.is_in_use(self, version: Int) -> Bool {
 internal fn Coordinator.stage_in(self, version: Int, element: Str) -> Stage {
   @plan.stage(element, if version == @version() { @phase } else { @previous })
 }
+
+internal spec fn Coordinator.is_spent(self, token: Token) -> Bool { @fleet.is_spent(token) }
 
 // Whether the stages of their version call for just these duties.
 internal spec fn Coordinator.calls_for(self, duties: Duties) -> Bool {

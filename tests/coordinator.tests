@@ -1,7 +1,7 @@
 import json
 import staged {
-  Cause, Change, ChangeInProgress, Coordinator, Duties, Element, Job, KeyRange, Stage, Task,
-  Violation,
+  Cause, Change, ChangeInProgress, Coordinator, Duties, Element, Job, Joined, KeyRange, Stage, Task,
+  Token, Violation,
 }
 import ./helpers {
   add_email, after_steps, catch_up, drop_fax, finish_jobs, job_for, replace_fax, schema,
@@ -10,7 +10,7 @@ import ./helpers {
 test "a process that joins is told to use the whole schema" {
   var coordinator = Coordinator.new(schema)
   all = Set<Text>.of(["fax", "by_fax"])
-  expect coordinator.join("ann")
+  expect coordinator.join("ann").duties
     == Duties { version: 1, to_read: all, to_write: all, to_delete: all }
   expect coordinator.version_of("ann") == 1 and coordinator.schema() == schema
   expect coordinator.duties(2) fails :unpublished_version(2)
@@ -251,6 +251,14 @@ test "duties, jobs and ranges can be sent to another process" {
   coordinator = after_steps(add_email, 3)
   message = (coordinator.duties(4), coordinator.jobs(), KeyRange.between("", ""), add_email)
   expect json.decode<(Duties, List<Job>, KeyRange, Change)>(json.encode(message)) == message
+}
+
+test "a token is sent as a whole number, alone or with the first duties" {
+  var coordinator = Coordinator.new(schema)
+  joined = coordinator.join("ann")
+  expect json.decode<Joined>(json.encode(joined)) == joined
+  expect json.encode(joined.token) == "{Int(joined.token)}"
+  expect json.decode<Token>("{joined.token}") == Token(Int(joined.token))
 }
 
 test "duties, a job or a change with a misnamed field is refused" {

@@ -4,10 +4,11 @@
 import json
 import random
 import staged {
-  Cause, Change, Coordinator, Duties, Element, Job, KeyRange, Status, Task, Violation,
+  Cause, Change, Coordinator, Duties, Element, Job, KeyRange, Status, Task, Token, Violation,
 }
 
 const names: List<Text> = ["a", "b", "c", "d"]
+const processes: List<Text> = ["ann", "bo", "cy"]
 const absent = 0
 const delete_only = 1
 const write_only = 2
@@ -20,6 +21,8 @@ const halves: List<KeyRange> = [KeyRange { start: [], end: ['m'] }, KeyRange { s
 data Model {
   version: Int = 1,
   processes: Map<Text, Int> = Map(),
+  // Every join there has been, in order, and the token that it was given.
+  runs: List<(Text, Token)> = [],
   stages: Map<Text, Int> = Map.of(names, name => (name, absent)),
   // The stages of the version before the latest.
   earlier: Map<Text, Int> = Map(),
@@ -68,6 +71,7 @@ fn Model.begin(edit self, change: Change) -> Bool {
   self = Model {
     version: @version,
     processes: @processes,
+    runs: @runs,
     stages: @stages,
     depends_on,
     has_begun: true,
@@ -77,6 +81,11 @@ fn Model.begin(edit self, change: Change) -> Bool {
   }
 
   true
+}
+
+fn Model.token_of(self, process: Text) -> Token? {
+  if not @processes.has(process) { return none }
+  @runs.last_where(((name, _)) => name == process).map(((_, token)) => token)
 }
 
 fn Model.is_caught_up(self) -> Bool { @processes.all((_, version) => version == @version) }
@@ -197,7 +206,7 @@ fn ask_both(real: Coordinator, model: Model, version: Int, job: Job, is_open: Bo
 
 // Makes one call, which may well be wrong, on both sides, and compares the answers.
 fn call_both(edit real: Coordinator, edit model: Model, edit rng: random.Rng) {
-  process = "process {rng.below(3)}"
+  process = processes[rng.below(3)]
   version = model.version + [0, 0, 0, 0, 0, 0, -1, -2, 1][rng.below(9)]
   stray = Job {
     task: Task.all[rng.below(3)],
@@ -214,7 +223,10 @@ fn call_both(edit real: Coordinator, edit model: Model, edit rng: random.Rng) {
       if model.processes.has(process) {
         expect real.join(process) fails :already_joined(_)
       } else {
-        expect real.join(process) == model.duties(model.version)
+        joined = real.join(process)
+        expect joined.duties == model.duties(model.version)
+        expect model.runs.all(((_, token)) => token != joined.token)
+        model.runs.push((process, joined.token))
       }
 
       _ = model.processes.get_or_insert(process, model.version)
@@ -271,5 +283,6 @@ test "the coordinator agrees with the model" (seed: u64) {
     expect real.schema().sorted_by(element => element.name[..]) == model.schema()
     expect real.lagging().sorted() == model.lagging()
     expect model.processes.all((process, version) => real.version_of(process) == version)
+    expect processes.all(process => real.token_of(process) == model.token_of(process))
   }
 }

@@ -1,6 +1,6 @@
 // What's read back from a saved coordinator, and which damaged copies are refused.
 
-import json
+import json { Json }
 import random
 import staged { Change, Coordinator, Job, KeyRange }
 import ./helpers { add_email, after_steps, catch_up, drop_fax, replace_fax }
@@ -17,22 +17,26 @@ const mid_backfill = `{"status":"applying",`
   + `"email":{"ranges":[{"start":"","end":"Zw=="},{"start":"cA=="}]}},`
   + `"unpurged":{"fax":{"ranges":[{"start":""}]},"by_fax":{"ranges":[{"start":""}]}}}`
 
-test "a coordinator that the first release saved is restored, and saved the same way" {
-  coordinator = json.decode<Coordinator>(mid_backfill)
+// The same coordinator, as it's saved today.
+const with_tokens =
+  mid_backfill.replace(`["bo"]`, `["bo"],"tokens":{"ann":1,"bo":2},"next_token":3`)
+
+test "a coordinator that the first release saved is restored, and saved in today's form" {
+  coordinator = json.decode<Coordinator>(each(mid_backfill, with_tokens))
   job = Job { task: :backfill, element: "email", version: 4 }
   expect coordinator.jobs() == [job] and coordinator.lagging() == ["bo"]
   expect coordinator.remaining_keys(job) == [KeyRange.between("", "g"), KeyRange.starting_at("p")]
-  expect json.encode(coordinator) == mid_backfill
+  expect json.encode(coordinator) == with_tokens
 }
 
 test "a saved coordinator with a missing field is refused" {
   fields = "status fleet latest current behind plan entries role depends_on dependents phase "
-    + "previous unverified unpurged ranges start end"
+    + "previous unverified unpurged ranges start end tokens next_token"
   name = "\"{each(fields.words().list())}\":"
-  expect mid_backfill.contains(name)
+  expect with_tokens.contains(name)
 
   // A new coordinator is tried too, since its fields hold what a default would.
-  for saved in [copy mid_backfill, json.encode(Coordinator.new([]))] {
+  for saved in [copy mid_backfill, copy with_tokens, json.encode(Coordinator.new([]))] {
     if saved.contains(name) {
       expect json.try_decode<Coordinator>(saved.replace(name, `"lost":`)) is none
     }
@@ -120,6 +124,46 @@ test "a save is refused if it lists a dependent that has no such dependency" {
   expect_refused(after_steps(drop_fax, 1), "plan dependents by_fax", each(`["fax"]`, `["by_fax"]`))
 }
 
+test "a save is refused if a token is lost, is shared, or would be given again" {
+  (path, value): (Str, Str?) = each(
+    ("fleet tokens ann", none),
+    ("fleet tokens bo", none),
+    ("fleet tokens", none),
+    ("fleet tokens", some("null")),
+    ("fleet next_token", none),
+    ("fleet next_token", some("2")),
+    ("fleet next_token", some("1")),
+    ("fleet tokens ann", some("3")),
+    ("fleet tokens ann", some("2")),
+    ("fleet tokens ann", some("-1")),
+  )
+
+  expect_refused(json.decode<Coordinator>(with_tokens), path, value)
+}
+
+test "a save is refused if a process is lost, or has two versions" {
+  (path, value) = each(
+    ("fleet current", `[]`),
+    ("fleet behind", `[]`),
+    ("fleet behind", `["ann","bo"]`),
+    ("fleet latest", "1"),
+  )
+
+  expect_refused(json.decode<Coordinator>(with_tokens), path, value)
+}
+
+test "a save whose tokens are damaged isn't taken for one from before there were tokens" {
+  damaged = each(`"Tokens":{"ann":1,"bo":2},"nextToken":3`, `"tokens":null,"next_token":null`)
+  expect json.try_decode<Coordinator>(mid_backfill.replace(`["bo"]`, `["bo"],` + damaged)) is none
+}
+
+data Server is Json { coordinator: Coordinator }
+
+test "an earlier build's save is restored inside a program's own record too" {
+  server = json.decode<Server>(`{"coordinator":` + mid_backfill + `}`)
+  expect json.encode(server.coordinator) == with_tokens
+}
+
 const elements: List<Text> = ["fax", "by_fax", "email", "by_email"]
 
 const phases =
@@ -142,7 +186,17 @@ fn damage_at_random(edit save: json.Tree, edit rng: random.Rng) {
       one_of(edit rng, `"idle" "applying" "applied" {"rolling_back":"requested"}`),
     )
     1 => damage(edit save, one_of(edit rng, "phase previous"), json.quote(one_of(edit rng, phases)))
-    2 => damage(edit save, "fleet behind", one_of(edit rng, `[] ["cy"]`))
+    2 => {
+      // The tokens are changed to match, or the save would be refused for that alone.
+      behind = one_of(edit rng, `[] ["cy"]`)
+      for process in save.at("fleet").at("behind").decode<List<Text>>() {
+        _ = save.remove_at(["fleet", "tokens", process])
+      }
+
+      damage(edit save, "fleet behind", behind)
+      damage(edit save, "fleet next_token", "4")
+      if behind != `[]` { damage(edit save, "fleet tokens cy", "3") }
+    }
     3 => damage(
       edit save,
       "{work} {name}",

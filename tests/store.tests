@@ -55,7 +55,7 @@ data World {
 fn World.act(edit self, edit rng: random.Rng, quietness: Int) {
   name = "process {rng.below(3)}"
   if not @processes.has(name) {
-    @processes[name] = Process { duties: @coordinator.join(name) }
+    @processes[name] = Process { duties: @coordinator.join(name).duties }
   }
 
   edit process = @processes[name]
