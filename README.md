@@ -23,7 +23,7 @@ fn main() {
   while coordinator.advance() != :finished {
     // Each process takes up the latest duties, finishes its older transactions, and then says so.
     duties = coordinator.duties(coordinator.version())
-    coordinator.report_version("web-1", duties.version)
+    coordinator.report_version("web-1", web.token, duties.version)
 
     // Do each job on your store, and then report it.
     for job in coordinator.jobs() {

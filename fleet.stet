@@ -14,6 +14,7 @@ pub Token is Json
 pub type ProcessError =
   | already_joined(Text)
   | not_joined(Text)
+  | wrong_token(Text)
   | unpublished_version(Int)
   | outdated_version(Int)
 
@@ -22,6 +23,7 @@ ProcessError is Shown {
     match self {
       :already_joined(process) => "process {process} has already joined"
       :not_joined(process) => "process {process} hasn't joined, or has left"
+      :wrong_token(process) => "that token isn't the one that process {process} now holds"
       :unpublished_version(version) => "version {version} hasn't been published"
       :outdated_version(version) => "version {version} is out of date"
     }
@@ -142,12 +144,16 @@ pub fn Fleet.join(edit self, process: Str) -> Token fails ProcessError {
   token
 }
 
-pub fn Fleet.report(edit self, process: Str, version: Int) fails ProcessError {
-  claim succeeds == ((old self).version_of(process) is some(was) and was <= version <= @latest)
+pub fn Fleet.report(edit self, process: Str, token: Token, version: Int) fails ProcessError {
+  claim succeeds
+    == ((old self).token_of(process) == token
+      and (old self).version_of(process) is some(was)
+      and was <= version <= @latest)
   claim if succeeds { @version_of(process) == version } else { identical(self, old self) }
   claim only_changed(process, old self, self)
 
   running = @version_of(process) else fail :not_joined(process)
+  if @token_of(process) != token { fail :wrong_token(process) }
   if version > @latest { fail :unpublished_version(version) }
   if version < running { fail :outdated_version(version) }
   if version == @latest {
@@ -156,10 +162,16 @@ pub fn Fleet.report(edit self, process: Str, version: Int) fails ProcessError {
   }
 }
 
-pub fn Fleet.leave(edit self, process: Str) {
-  claim @version_of(process) is none
+pub fn Fleet.leave(edit self, process: Str, token: Token) {
+  claim if (old self).token_of(process) == token {
+    @version_of(process) is none
+  } else {
+    identical(self, old self)
+  }
+
   claim only_changed(process, old self, self)
 
+  if @token_of(process) != token { return }
   @current.swap_remove(process)
   @behind.swap_remove(process)
   @tokens.swap_remove(process)

@@ -1,6 +1,6 @@
 // Laws that relate several calls. This file is only here for its proofs, and users can't import it.
 
-import ./staged { Change, Coordinator, Element, Job, KeyRange }
+import ./staged { Change, Coordinator, Element, Job, KeyRange, Token }
 
 pub proof fn processes_are_at_most_one_version_apart(coordinator: Coordinator, a: Text, b: Text) {
   claim if coordinator.version_of(a) is some(mine) and coordinator.version_of(b) is some(other) {
@@ -119,8 +119,8 @@ pub type Call =
   | advance
   | roll_back
   | join(Text)
-  | leave(Text)
-  | report_version(Text, Int)
+  | leave(Text, Token)
+  | report_version(Text, Token, Int)
   | report_covered(Job, KeyRange)
   | report_valid(Job)
   | report_invalid(Job, Text)
@@ -132,8 +132,8 @@ inline fn make(edit coordinator: Coordinator, call: Call) -> Bool {
     :advance => _ = coordinator.advance()
     :roll_back => coordinator.roll_back()
     :join(process) => _ = coordinator.join(process)
-    :leave(process) => coordinator.leave(process)
-    :report_version(process, version) => coordinator.report_version(process, version)
+    :leave(process, token) => coordinator.leave(process, token)
+    :report_version(process, token, version) => coordinator.report_version(process, token, version)
     :report_covered(job, keys) => coordinator.report_covered(job, keys)
     :report_valid(job) => coordinator.report_valid(job)
     :report_invalid(job, details) => coordinator.report_invalid(job, details)
@@ -144,21 +144,31 @@ inline fn make(edit coordinator: Coordinator, call: Call) -> Bool {
   true
 }
 
-// A process runs the version that it joined at or last reported, until it leaves. That's never more
-// than one behind the latest, and the process is named as lagging just when it's behind.
+// A process runs the version that it joined at or last reported, until it leaves, and only calls
+// with its token are its own. That version is never more than one behind the latest, and the
+// process is named as lagging just when it's behind.
 pub fn no_process_is_left_behind(schema: [Element], calls: [Call], process: Text) -> Bool {
   claim if succeeds { result }
 
   var coordinator = Coordinator.new(schema)
   var running: Int? = none
+  var held: Token? = none
   for call in calls {
     invariant coordinator.version_of(process) == running
+    invariant coordinator.token_of(process) == held
 
     if make(edit coordinator, call) {
       match call {
-        :join(name) if name == process => running = coordinator.version()
-        :report_version(name, version) if name == process => running = version
-        :leave(name) if name == process => running = none
+        :join(name) if name == process => {
+          running = coordinator.version()
+          held = coordinator.token_of(process)
+        }
+        :report_version(name, token, version) if name == process and held == token =>
+          running = version
+        :leave(name, token) if name == process and held == token => {
+          running = none
+          held = none
+        }
         else => {}
       }
     }
@@ -200,13 +210,17 @@ pub fn an_ended_run_changes_nothing(
 ) -> Bool {
   claim result
 
-  if coordinator.version_of(process) is none { return true }
-  coordinator.leave(process)
-  for call in calls { _ = make(edit coordinator, call) }
+  token = coordinator.token_of(process) else return true
+  coordinator.leave(process, token)
+  for call in calls {
+    invariant coordinator.is_spent(token) and coordinator.token_of(process) != token
+
+    _ = make(edit coordinator, call)
+  }
 
   before = copy coordinator
-  _ = make(edit coordinator, :leave(process))
-  not make(edit coordinator, :report_version(process, version)) and coordinator == before
+  _ = make(edit coordinator, :leave(process, token))
+  not make(edit coordinator, :report_version(process, token, version)) and coordinator == before
 }
 
 // An element keeps the dependencies that it was last declared with, and is never at a later stage

@@ -335,20 +335,31 @@ pub fn Coordinator.join(edit self, process: Str) -> Joined fails ProcessError {
 }
 
 // Records that a process runs this version, and has finished all its work under earlier ones.
-pub fn Coordinator.report_version(edit self, process: Str, version: Int) fails ProcessError {
-  claim succeeds == ((old self).version_of(process) is some(was) and was <= version <= @version())
+// It's refused unless the name holds this token.
+pub fn Coordinator.report_version(edit self, process: Str, token: Token, version: Int)
+    fails ProcessError {
+  claim succeeds
+    == ((old self).token_of(process) == token
+      and (old self).version_of(process) is some(was)
+      and was <= version <= @version())
   claim if succeeds { @version_of(process) == version } else { identical(self, old self) }
   claim moves_only(process, old self, self)
 
-  @fleet.report(process, version)
+  @fleet.report(process, token, version)
 }
 
-// Stops waiting for a process. Call it only once the process can no longer touch the data.
-pub fn Coordinator.leave(edit self, process: Str) {
-  claim @version_of(process) is none
+// Stops waiting for a process. Call it only once the process can no longer touch the data. It does
+// nothing unless the name holds this token, so it's safe to repeat.
+pub fn Coordinator.leave(edit self, process: Str, token: Token) {
+  claim if (old self).token_of(process) == token {
+    @version_of(process) is none
+  } else {
+    identical(self, old self)
+  }
+
   claim moves_only(process, old self, self)
 
-  @fleet.leave(process)
+  @fleet.leave(process, token)
 }
 
 // Returns none if the process hasn't joined, or has left.

@@ -1,7 +1,7 @@
 // Replaces a table's fax field with an email field and its unique index, while two servers run.
 // The first attempt finds a duplicate address and rolls back, and the second goes through.
 
-import staged { Change, Coordinator, Duties, Element, Job, KeyRange }
+import staged { Change, Coordinator, Duties, Element, Job, KeyRange, Token }
 
 const change = Change {
   add: [Element { name: "email" }, Element { name: "by_email", depends_on: ["email"] }],
@@ -10,7 +10,8 @@ const change = Change {
 
 fn main() {
   var coordinator = Coordinator.new([Element { name: "fax" }])
-  for server in ["web-1", "web-2"] { _ = coordinator.join(server) }
+  var tokens = Map<Text, Token>()
+  for server in ["web-1", "web-2"] { tokens[server] = coordinator.join(server).token }
 
   Console.print("The plan:")
   for at, step in coordinator.plan(change) { Console.print("  {at + 1}. {step}") }
@@ -18,17 +19,18 @@ fn main() {
   for has_duplicate in [true, false] {
     Console.print("\nAn attempt {if has_duplicate { "with" } else { "without" }} a duplicate:")
     coordinator.begin(change)
-    drive(edit coordinator, has_duplicate)
+    drive(edit coordinator, tokens, has_duplicate)
   }
 }
 
-// A real program makes these same calls as messages arrive from its processes.
-fn drive(edit coordinator: Coordinator, has_duplicate: Bool) {
+// A real program makes these same calls as messages arrive from its processes, each of which sends
+// the token that it was given.
+fn drive(edit coordinator: Coordinator, tokens: Map<Text, Token>, has_duplicate: Bool) {
   loop {
     match coordinator.advance() {
       :published(version) => print_duties(coordinator.duties(version))
       :waiting_for_processes => for server in coordinator.lagging() {
-        coordinator.report_version(server, coordinator.version())
+        coordinator.report_version(server, tokens[server], coordinator.version())
       }
       :waiting_for_jobs => if coordinator.jobs() is [job, ..] {
         work(edit coordinator, job, has_duplicate)

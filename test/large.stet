@@ -50,7 +50,8 @@ fn backfill_in_pieces(edit coordinator: Coordinator) {
 
 fn step(edit coordinator: Coordinator) {
   for process in coordinator.lagging() {
-    coordinator.report_version(process, coordinator.version())
+    token = coordinator.token_of(process) else panic("a process that lags has a token")
+    coordinator.report_version(process, token, coordinator.version())
   }
 
   for job in coordinator.jobs() {

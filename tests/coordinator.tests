@@ -4,7 +4,7 @@ import staged {
   Token, Violation,
 }
 import ./helpers {
-  add_email, after_steps, catch_up, drop_fax, finish_jobs, job_for, replace_fax, schema,
+  add_email, after_steps, catch_up, drop_fax, finish_jobs, job_for, replace_fax, schema, token,
 }
 
 test "a process that joins is told to use the whole schema" {
@@ -29,12 +29,12 @@ test "a change can be planned without beginning it" {
 
 test "the next version waits for the slowest process, or for it to leave" {
   var coordinator = after_steps(add_email, 1)
-  coordinator.report_version("ann", 2)
+  coordinator.report_version("ann", token(coordinator, "ann"), 2)
   expect coordinator.advance() == :waiting_for_processes and coordinator.lagging() == ["bo"]
   expect coordinator.duties(2).to_delete.has("email")
   expect not coordinator.duties(1).to_delete.has("email")
 
-  coordinator.leave("bo")
+  coordinator.leave("bo", token(coordinator, "bo"))
   expect coordinator.duties(1) fails :outdated_version(1)
   expect coordinator.advance() == :published(3)
 }
@@ -49,10 +49,10 @@ test "a process that's behind gets the duties of its own version" {
 
 test "only a process that's behind is lagging, during a rollback too" {
   var coordinator = after_steps(add_email, 2)
-  coordinator.report_version("ann", 3)
+  coordinator.report_version("ann", token(coordinator, "ann"), 3)
   coordinator.roll_back()
   expect coordinator.lagging() == ["bo"]
-  coordinator.report_version("bo", 3)
+  coordinator.report_version("bo", token(coordinator, "bo"), 3)
   expect coordinator.lagging().is_empty()
 }
 
@@ -93,10 +93,10 @@ test "an element is public only after every key is backfilled and it's validated
 
 test "a purge waits until no process writes the element, and dependents go first" {
   var coordinator = after_steps(drop_fax, 3)
-  coordinator.report_version("ann", 4)
+  coordinator.report_version("ann", token(coordinator, "ann"), 4)
   expect coordinator.stage("fax") == :delete_only and coordinator.jobs().is_empty()
 
-  coordinator.report_version("bo", 4)
+  coordinator.report_version("bo", token(coordinator, "bo"), 4)
   purge = job_for(coordinator, :purge, "by_fax")
   expect coordinator.jobs() == [purge] and coordinator.remaining_keys(purge) == [KeyRange.all()]
   coordinator.report_covered(purge, KeyRange.all())
@@ -301,10 +301,14 @@ test "a refused change says what was wrong" {
 
 test "a refused process is told what was wrong" {
   var coordinator = after_steps(add_email, 2)
+  ann = token(coordinator, "ann")
   expect refusal(() => coordinator.join("bo")) == "process bo has already joined"
-  expect refusal(() => coordinator.report_version("cy", 3))
+  expect refusal(() => coordinator.report_version("cy", ann, 3))
     == "process cy hasn't joined, or has left"
-  expect refusal(() => coordinator.report_version("bo", 4)) == "version 4 hasn't been published"
+  expect refusal(() => coordinator.report_version("bo", ann, 3))
+    == "that token isn't the one that process bo now holds"
+  expect refusal(() => coordinator.report_version("bo", token(coordinator, "bo"), 4))
+    == "version 4 hasn't been published"
   expect refusal(() => coordinator.duties(1)) == "version 1 is out of date"
 }
 

@@ -1,6 +1,6 @@
 // Two small schemas, changes to them, and ways to get partway through one.
 
-import staged { Change, Coordinator, Element, Job, KeyRange, Task }
+import staged { Change, Coordinator, Element, Job, KeyRange, Task, Token }
 
 pub const schema: List<Element> = [
   Element { name: "fax" },
@@ -30,9 +30,13 @@ pub fn after_steps(change: Change, count: Int) -> Coordinator {
   coordinator
 }
 
+pub fn token(coordinator: Coordinator, process: Str) -> Token {
+  coordinator.token_of(process) else panic("{process} should have joined")
+}
+
 pub fn catch_up(edit coordinator: Coordinator) {
   for process in coordinator.lagging() {
-    coordinator.report_version(process, coordinator.version())
+    coordinator.report_version(process, token(coordinator, process), coordinator.version())
   }
 }
 

@@ -207,6 +207,11 @@ fn ask_both(real: Coordinator, model: Model, version: Int, job: Job, is_open: Bo
 // Makes one call, which may well be wrong, on both sides, and compares the answers.
 fn call_both(edit real: Coordinator, edit model: Model, edit rng: random.Rng) {
   process = processes[rng.below(3)]
+
+  // A wrong token is mostly an earlier run's or another process's.
+  other = rng.choice(model.runs).map(((_, given)) => given) else Token(1)
+  token = if rng.below(4) == 0 { other } else { model.token_of(process) else other }
+  is_held = model.token_of(process) == token
   version = model.version + [0, 0, 0, 0, 0, 0, -1, -2, 1][rng.below(9)]
   stray = Job {
     task: Task.all[rng.below(3)],
@@ -225,19 +230,20 @@ fn call_both(edit real: Coordinator, edit model: Model, edit rng: random.Rng) {
       } else {
         joined = real.join(process)
         expect joined.duties == model.duties(model.version)
-        expect model.runs.all(((_, token)) => token != joined.token)
+        expect model.runs.all(((_, given)) => given != joined.token)
         model.runs.push((process, joined.token))
       }
 
       _ = model.processes.get_or_insert(process, model.version)
     }
     5..=6 => {
-      real.leave(process)
-      _ = model.processes.swap_remove(process)
+      real.leave(process, token)
+      if is_held { _ = model.processes.swap_remove(process) }
     }
     7..=31 => {
-      is_fair = model.processes.get(process) is some(was) and was <= version <= model.version
-      expect (real.report_version(process, version) succeeds) == is_fair
+      is_fair =
+        is_held and model.processes.get(process) is some(was) and was <= version <= model.version
+      expect (real.report_version(process, token, version) succeeds) == is_fair
       if is_fair { model.processes[process] = version }
     }
     32..=51 => expect real.advance() == model.advance()

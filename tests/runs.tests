@@ -1,16 +1,17 @@
 // A process keeps its name when it restarts, and messages from its earlier runs may still arrive.
 
 import json
-import staged { Coordinator }
-import ./helpers { add_index, with_email }
+import staged { Coordinator, KeyRange }
+import ./helpers { add_index, catch_up, job_for, token, with_email }
 
 test "a repeated leave doesn't drop the next run" {
   var coordinator = with_email()
-  _ = coordinator.join("web-1")
-  coordinator.leave("web-1")
-  _ = coordinator.join("web-1")
-  coordinator.leave("web-1")  // The first run's leave arrives again.
-  expect coordinator.version_of("web-1") == 1
+  first = coordinator.join("web-1").token
+  coordinator.leave("web-1", first)
+  second = coordinator.join("web-1").token
+  expect second != first
+  coordinator.leave("web-1", first)
+  expect coordinator.version_of("web-1") == 1 and coordinator.token_of("web-1") == second
 
   coordinator.begin(add_index)
   expect coordinator.advance() == :published(2)
@@ -19,23 +20,72 @@ test "a repeated leave doesn't drop the next run" {
 
 test "an earlier run's report doesn't speak for the next run" {
   var coordinator = with_email()
-  _ = coordinator.join("web-1")
-  coordinator.leave("web-1")
-  _ = coordinator.join("web-1")
+  first = coordinator.join("web-1").token
+  coordinator.leave("web-1", first)
+  second = coordinator.join("web-1").token
+  coordinator.leave("web-1", first)
   coordinator.begin(add_index)
   expect coordinator.advance() == :published(2)
 
-  expect not (coordinator.report_version("web-1", 2) succeeds)  // This is from the first run.
+  expect coordinator.report_version("web-1", first, 2) fails :wrong_token("web-1")
   expect coordinator.lagging() == ["web-1"]
+  coordinator.report_version("web-1", second, 2)
+  expect coordinator.advance() == :published(3)
+}
+
+test "a process that lags can be evicted, but only with its own token" {
+  var coordinator = with_email()
+  a = coordinator.join("web-1").token
+  b = coordinator.join("web-2").token
+  coordinator.leave("web-1", b)
+  expect coordinator.token_of("web-1") == a and coordinator.token_of("web-2") == b
+
+  coordinator.begin(add_index)
+  expect coordinator.advance() == :published(2)
+  coordinator.report_version("web-1", a, 2)
+  expect coordinator.lagging() == ["web-2"] and coordinator.token_of("web-2") == b
+  coordinator.leave("web-2", b)
+  expect coordinator.token_of("web-2") is none and coordinator.advance() == :published(3)
 }
 
 test "a token isn't given again after a restore, even if nobody was joined" {
   var coordinator = with_email()
   first = coordinator.join("web-1").token
   expect coordinator.token_of("web-1") == first and coordinator.token_of("web-2") is none
-  coordinator.leave("web-1")
+  coordinator.leave("web-1", first)
   expect coordinator.token_of("web-1") is none
 
   coordinator = json.decode<Coordinator>(json.encode(coordinator))
-  expect coordinator.join("web-1").token != first
+  second = coordinator.join("web-1").token
+  expect second != first
+  coordinator.leave("web-1", first)
+  expect coordinator.token_of("web-1") == second
+}
+
+// The last build without tokens wrote this.
+const without_tokens = `{"status":"applying",`
+  + `"fleet":{"latest":2,"current":["web-1"],"behind":["web-2"]},`
+  + `"plan":{"entries":{"email":{"role":"kept","depends_on":[]},`
+  + `"by_email":{"role":"added","depends_on":["email"]}},"dependents":{"email":["by_email"]}},`
+  + `"phase":"deleting_new","previous":"unchanged",`
+  + `"unverified":{"by_email":{"ranges":[{"start":""}]}},"unpurged":{}}`
+
+test "each process in an earlier build's save gets a token that no later join gives" {
+  var coordinator = json.decode<Coordinator>(without_tokens)
+  expect coordinator.version_of("web-1") == 2 and coordinator.version_of("web-2") == 1
+  a = token(coordinator, "web-1")
+  b = token(coordinator, "web-2")
+
+  coordinator.leave("web-2", b)
+  joined = coordinator.join("web-2")
+  expect joined.duties.version == 2 and Set.of([a, b, joined.token]).size == 3
+  coordinator.leave("web-2", b)
+  expect coordinator.token_of("web-2") == joined.token
+
+  for version in 3..=4 {
+    expect coordinator.advance() == :published(version)
+    catch_up(edit coordinator)
+  }
+
+  expect coordinator.remaining_keys(job_for(coordinator, :backfill, "by_email")) == [KeyRange.all()]
 }

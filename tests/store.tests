@@ -2,7 +2,7 @@
 // changes come and go. It checks the data itself, and knows nothing of stages.
 
 import random
-import staged { Change, Coordinator, Duties, Element, Job, KeyRange }
+import staged { Change, Coordinator, Duties, Element, Job, KeyRange, Token }
 
 const row_count = 4
 const field = Element { name: "field" }
@@ -41,21 +41,22 @@ fn Store.work_on(edit self, job: Job, row: Int) {
 }
 
 // A process goes on with the job that it has, even once that's over, until it next upgrades.
-data Process { duties: Duties, job: Job? = none }
+data Process { token: Token, duties: Duties, job: Job? = none }
 
 data World {
   coordinator: Coordinator,
   store: Store = Store {},
   processes: Map<Text, Process> = Map(),
   // The runs that have left. Their messages may arrive at any time, and any number of times.
-  ended: List<Text> = [],
+  ended: List<(Text, Token)> = [],
 }
 
 // Frequent writes would soon mend a damaged row, so only one in `quietness` is made.
 fn World.act(edit self, edit rng: random.Rng, quietness: Int) {
   name = "process {rng.below(3)}"
   if not @processes.has(name) {
-    @processes[name] = Process { duties: @coordinator.join(name).duties }
+    joined = @coordinator.join(name)
+    @processes[name] = Process { token: joined.token, duties: joined.duties }
   }
 
   edit process = @processes[name]
@@ -65,8 +66,11 @@ fn World.act(edit self, edit rng: random.Rng, quietness: Int) {
     0..=24 if rng.below(quietness) > 0 => {}
     0..=19 => @store.write(process.duties, row, rng.below(3))
     20..=24 => @store.write(process.duties, row, none)
-    25..=36 => process = Process { duties: @coordinator.duties(@coordinator.version()) }
-    37..=51 => @coordinator.report_version(name, process.duties.version)
+    25..=36 => process = Process {
+      token: process.token,
+      duties: @coordinator.duties(@coordinator.version()),
+    }
+    37..=51 => @coordinator.report_version(name, process.token, process.duties.version)
     52..=61 => {
       jobs = @coordinator.jobs().filter(job => job.version == process.duties.version)
       if rng.choice(jobs) is some(job) { process.job = job }
@@ -80,20 +84,21 @@ fn World.act(edit self, edit rng: random.Rng, quietness: Int) {
     else => if rng.below(8) == 0 {
       @coordinator.roll_back() catch :too_late | :no_change_in_progress {}
     } else {
+      @coordinator.leave(name, process.token)
+      @ended.push((name, process.token))
       _ = @processes.swap_remove(name)
-      @coordinator.leave(name)
-      @ended.push(name)
     }
   }
 }
 
 // A run that was evicted may still hear of new versions, and report them.
 fn World.deliver_late_message(edit self, edit rng: random.Rng) {
-  name = rng.choice(@ended) else return
+  (name, token) = rng.choice(@ended) else return
   if rng.below(2) == 0 {
-    @coordinator.leave(name)
+    @coordinator.leave(name, token)
   } else {
-    @coordinator.report_version(name, @coordinator.version()) catch _ {}
+    @coordinator.report_version(name, token, @coordinator.version()) catch :wrong_token(_)
+      | :not_joined(_) {}
   }
 }
 
