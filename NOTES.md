@@ -1,25 +1,9 @@
 # Notes
 
 ## Open questions about the spec
-- **How late can a change be rolled back?** The spec doesn't say. Here it's refused once a new
-  element is public, or a dropped one is delete-only, since going back from there would lose data.
-  To undo such a change, finish it and begin the opposite one.
-- **What does a dependency mean?** Here the dependent is computed from what it depends on, as an
-  index is from a column. The two may share a stage, but the dependency is backfilled first and
-  purged last.
-- **What happens to a removed element's data?** The spec has no step for it. Data left behind would
-  show up in a later element of the same name, so here a purge has to cover every key first.
-- **Does a drop pass through the backfill stage?** The spec asks that of a rollback, and a drop does
-  the same here. It costs one version, and no backfill job is handed out.
 - **Should an open range have to say so?** In JSON, a range with no `end` at all is open, as senders
   and saved coordinators already write it. So an `end` that's lost on the way, and not just misnamed,
   still covers too many keys. Requiring `"end":null` would stop that, but would break those senders.
-- **Should a process that joins get a token?** It's known only by its name, so a `leave` that's
-  repeated after that name has joined again drops a live process, and the change goes on without it.
-  A token would stop that, but would change the calls. For now each run needs its own name.
-- **Should a restore from an older save be noticed?** It isn't, so a version number can be published
-  twice with different duties, and a process may read what the others no longer write. To notice it,
-  a process would have to report a fingerprint of its duties with its version.
 
 ## Rules that must always hold
 1. My running processes are never more than one version apart.
@@ -31,6 +15,9 @@
 7. No element is ever at a later stage than one that it depends on.
 8. A misnamed field in a save or a message is refused, and never read as less work to do.
 9. A save is refused if it shows work done before that could begin, or a change that can't end.
+10. No leave or version report from an earlier run of a process, however late or often it comes,
+    changes anything about a later run.
+11. A save from any earlier build restores, and its change can be finished.
 
 ## Other rules
 - Only one change runs at a time. It's over when every process runs its last version, and `advance`
@@ -38,12 +25,21 @@
 - Version numbers only go up, through rollbacks too. `duties` refuses a version that's older than
   the latest once nobody runs it.
 - A process joins at the latest version. Its name can't join again until it has left, and a report
-  from it after it has left is refused. Leaving twice in a row does nothing.
+  from it after it has left is refused.
+- A save is refused if a process has no token, two share one, a token has no process, or a later
+  join would be given one that's in use.
+- The processes in a save from before tokens get the same tokens each time that it's restored.
 - A process may repeat its version, but a report of an earlier one is refused.
 - A job lasts for one version. A report for one that's done, or from another version, is refused.
   But `report_invalid` counts until the next version is published, even if the element had passed.
+  Once the switch is published it's refused, even from a worker that's still on the version before.
 - An empty or backward range of keys is accepted, and covers nothing.
 - Every added element needs a validation report, even if there's nothing to check.
+- A dependency means "is computed from", as an index is from a column. The two may share a stage.
+- A removed element is purged over every key, or its data would show up in a later one of that name.
+- A drop passes through the backfill stage. That costs one version, and hands out no backfill job.
+- A rollback is refused once a new element is public or a dropped one is delete-only, since it would
+  lose data. To undo such a change, finish it and begin the opposite one.
 - A rollback purges an added element that got as far as delete-only, even if it was never written.
 - Asking for a rollback during one does nothing, and a rollback can't be turned forward again.
 - One change can't drop and add the same name. Naming a drop twice is the same as naming it once.

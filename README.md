@@ -68,9 +68,11 @@ purged before them. Other jobs can run at the same time.
 | `advance()` | Returns `:published(version)`, `:waiting_for_processes`, `:waiting_for_jobs` or `:finished`. |
 | `status` | Says whether the change was applied or rolled back, and why. |
 | `version()`, `stage(element)`, `schema()` | Describe the latest version. |
-| `join(process)`, `leave(process)` | Start and stop waiting for a process. |
+| `join(process)` | Starts waiting for a process, and returns its `token` and its first `duties`. |
+| `leave(process, token)` | Stops waiting for it. With any other token, it does nothing. |
 | `duties(version)` | Returns the sets `to_read`, `to_write` and `to_delete`. |
-| `report_version(process, version)` | Records that a process has moved on. |
+| `report_version(process, token, version)` | Records that a process has moved on. Any other token is refused. |
+| `token_of(process)` | Returns the token that a name holds, or none if it isn't joined. |
 | `version_of(process)`, `lagging()` | Say where the processes are. |
 | `jobs()`, `is_open(job)`, `remaining_keys(job)` | Say what work can be done now. |
 | `report_covered(job, keys)` | Records part of a backfill or a purge, in any order. |
@@ -83,16 +85,23 @@ leave the last one open with `KeyRange.starting_at(key)`. For unsigned numbers, 
 ## What your program has to do
 
 - Have every process `join` before it touches the data, and follow its duties in each transaction.
+- Have each run of a process keep the token that it joined with, and send it with each version
+  report and with its leave. A name can be used again once it has left. Don't look up a message's
+  token by its name, or a late message would pass for the next run's.
 - Report a version only after that process has finished all its transactions and jobs under earlier
   ones. Give a job only to a process that runs `job.version`.
 - Call `leave` only for a process that can't write any more, such as one whose lease has run out.
-  Until then, a silent process holds the change up. Give each run of a process a new name, or a
-  late `leave` for the last run would let the change go on without this one.
+  Until then, a silent process holds the change up. To evict one that `lagging` names, get its
+  token from `token_of` as you decide to, and leave with that.
 - Backfill each row in a transaction with that row, so that a newer write isn't overwritten.
 - Keep one coordinator. To survive a restart, save `json.encode(coordinator)` after each call that
   changes it, before any process hears the answer. Restore only the latest save, since an older one
-  would give a version number a second meaning. `Duties`, `Job`, `KeyRange` and `Change` have JSON
-  too.
+  would give a version number a second meaning, or give a token out again, and that isn't noticed.
+- After you restore a save from a build that had no tokens, tell each process in it the token that
+  `token_of` gives for it.
+
+`Joined`, `Token`, `Duties`, `Job`, `KeyRange` and `Change` have JSON too. A token is a whole number
+there, and `Int(token)` and `Token(n)` convert one.
 
 ## What's proved
 
@@ -101,6 +110,9 @@ their word.
 
 - A process counts as running the version that it joined at or last reported, until it leaves.
   Processes are never more than one version apart, and `lagging` names just those that are behind.
+- A process holds the token that `join` gave it until it leaves, and no later join is given that
+  token. A leave or a version report with any other token changes nothing. So once a run has left,
+  its messages never change anything, however late or often they come.
 - An element moves at most one stage in each version. Duties name the version that they're for, and
   don't change while a process runs it.
 - Whatever one process is told to read, all are told to write. Whatever one is told to write, all
@@ -131,26 +143,29 @@ their word.
 
 The proofs stop in three places. They don't say that a change is ever accepted, or that a job ever
 opens. They take what a process does in each stage from the table in stages.stet. And those about
-earlier calls follow one coordinator from `Coordinator.new`, and not through a save and a restore.
+earlier calls follow one coordinator, and not through a save and a restore. The ones about reusing
+a token start from any coordinator, even a restored one, and the rest from `Coordinator.new`.
 
 ## What's checked at run time
 
-- A restored coordinator has to have every field, and its stages, processes, dependencies and
-  progress have to fit together. That can't tell the real save from an older one, or from one that
-  has lost a process, or the keys of a job that has opened.
+- A restored coordinator has to have every field, and its stages, processes, tokens, dependencies
+  and progress have to fit together. That can't tell the real save from an older one, or from one
+  that has lost a process along with its token, or the keys of a job that has opened. One that has
+  lost both `tokens` and `next_token` is taken for an earlier build's, and gets new tokens.
 - `plan` panics if the graph library fails to order a change that it found no cycle in, and
-  `advance` panics if version numbers run out.
+  `advance` and `join` panic if version numbers or tokens run out.
 
 ## What's only tested
 
 - That fair changes are accepted and do finish, that cycles are refused, and that each job opens as
   soon as it can. These are compared with a slow model.
 - That the data stays right. A small store with a field and an index is run by processes at mixed
-  versions, through adds, drops and rollbacks.
+  versions, through adds, drops, rollbacks, restarts and late messages.
 - The table of stages, which is tested in full, and the wording of refusals.
 - That the steps that `plan` returns are the ones that the change then takes.
-- JSON: that a coordinator is restored as it was saved, even by the first release, that a save or a
-  message with a misnamed field is refused, and that a damaged save is refused or can be finished.
+- JSON: that a coordinator is restored as it was saved, even by the first release, and gives no
+  token from before the save again. Also that a save or a message with a misnamed field is refused,
+  and that a damaged save is refused or can be finished.
 - Size. test/large.stet adds and drops 100,000 elements, with 100,000 processes and as many ranges,
   in about two seconds. Two things take time with the square of their size: a chain of elements
   that each depend on the next (6 s for 8,000), and ranges that are reported in a random order
