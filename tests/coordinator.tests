@@ -4,7 +4,8 @@ import staged {
   Token, Violation,
 }
 import ./helpers {
-  add_email, after_steps, catch_up, drop_fax, finish_jobs, job_for, replace_fax, schema, token,
+  add_email, add_index, after_steps, catch_up, drop_fax, finish_jobs, job_for, replace_fax, schema,
+  token, with_email,
 }
 
 test "a process that joins is told to use the whole schema" {
@@ -251,6 +252,22 @@ test "duties, jobs and ranges can be sent to another process" {
   coordinator = after_steps(add_email, 3)
   message = (coordinator.duties(4), coordinator.jobs(), KeyRange.between("", ""), add_email)
   expect json.decode<(Duties, List<Job>, KeyRange, Change)>(json.encode(message)) == message
+}
+
+test "a report that has lost its end doesn't finish a backfill" {
+  var coordinator = with_email()
+  coordinator.begin(add_index)
+  for version in 2..=4 { expect coordinator.advance() == :published(version) }
+  backfill = job_for(coordinator, :backfill, "by_email")
+  expect json.try_decode<KeyRange>(`{"start":""}`) is none
+  expect json.encode(coordinator.remaining_keys(backfill)) == `[{"start":"","end":null}]`
+
+  coordinator.report_covered(backfill, json.decode<KeyRange>(`{"start":"","end":""}`))
+  expect coordinator.remaining_keys(backfill) == [KeyRange.all()]
+  coordinator.report_covered(backfill, json.decode<KeyRange>(`{"start":"","end":"bQ=="}`))
+  expect coordinator.jobs() == [backfill]
+  coordinator.report_covered(backfill, json.decode<KeyRange>(`{"start":"bQ==","end":null}`))
+  expect coordinator.jobs() == [job_for(coordinator, :validate, "by_email")]
 }
 
 test "a token is sent as a whole number, alone or with the first duties" {
