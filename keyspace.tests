@@ -65,3 +65,33 @@ test "a range is open if its end is left out or null, but not if that's empty" {
 test "a range reads back as it was sent" (range: KeyRange) {
   expect json.decode<KeyRange>(json.encode(range)) == range
 }
+
+test "a range that has lost any field is refused" (range: KeyRange) {
+  sent = json.encode(range)
+  for field in json.parse(sent).root().entries() {
+    var damaged = json.decode<json.Tree>(sent)
+    expect damaged.remove(field.name) is not none
+    expect json.try_decode<KeyRange>(damaged.json()) is none
+  }
+}
+
+test "a saved set whose range has lost a field is refused, or has no fewer keys left" (
+  reports: List<(Bound, Bound)>,
+) {
+  var keys = KeySet.all()
+  for (start, end) in reports { keys.remove(KeyRange.between([start], [end])) }
+  expect json.decode<KeySet>(json.encode(keys)) == keys
+
+  for at in 0..keys.ranges.size {
+    for field in ["start", "end"] {
+      var ranges = keys.ranges.map(range => json.decode<json.Tree>(json.encode(range)))
+      _ = ranges[at].remove(field)
+      restored = json.try_decode<KeySet>(json.object().put("ranges", ranges).finish()) else continue
+      for key in 0..9 {
+        if keys.ranges.any(range => range.has([u8(key)])) {
+          expect restored.ranges.any(range => range.has([u8(key)]))
+        }
+      }
+    }
+  }
+}
