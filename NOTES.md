@@ -1,9 +1,9 @@
 # Notes
 
 ## Open questions about the spec
-- **Should an open range have to say so?** In JSON, a range with no `end` at all is open, as senders
-  and saved coordinators already write it. So an `end` that's lost on the way, and not just misnamed,
-  still covers too many keys. Requiring `"end":null` would stop that, but would break those senders.
+- **Should a change have to give its empty lists?** In JSON, a change or an element may leave one
+  out. So a change that loses its `add` on the way only drops, and an element that loses its
+  `depends_on` has no dependencies. Requiring them would stop that, but would break such senders.
 
 ## Rules that must always hold
 1. My running processes are never more than one version apart.
@@ -17,7 +17,8 @@
 9. A save is refused if it shows work done before that could begin, or a change that can't end.
 10. No leave or version report from an earlier run of a process, however late or often it comes,
     changes anything about a later run.
-11. A save from any earlier build restores, and its change can be finished.
+11. A range that has lost a field is never read as more work done.
+12. A save from any earlier build restores, and its change can be finished.
 
 ## Other rules
 - Only one change runs at a time. It's over when every process runs its last version, and `advance`
@@ -47,3 +48,5 @@
 - An empty change finishes without a new version.
 - In JSON, a range, a change or an element with an unknown field is refused. A change or an element
   may leave out a list that's empty, but duties and a saved coordinator need all their fields.
+- In a save, a range with no `end` is open, as earlier builds wrote it. A save lists the keys that
+  are left, so an `end` that's lost there can only ask for work again.

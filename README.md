@@ -81,6 +81,7 @@ purged before them. Other jobs can run at the same time.
 
 Keys are strings of bytes, and a job has to cover all of them: begin the first range at `""`, and
 leave the last one open with `KeyRange.starting_at(key)`. For unsigned numbers, use `n.be_bytes()`.
+In a JSON message, a range needs both its `start` and its `end`, and an open one says `"end":null`.
 
 ## What your program has to do
 
@@ -148,10 +149,11 @@ a token start from any coordinator, even a restored one, and the rest from `Coor
 
 ## What's checked at run time
 
-- A restored coordinator has to have every field, and its stages, processes, tokens, dependencies
-  and progress have to fit together. That can't tell the real save from an older one, or from one
-  that has lost a process along with its token, or the keys of a job that has opened. One that has
-  lost both `tokens` and `next_token` is taken for an earlier build's, and gets new tokens.
+- A restored coordinator has to have every field that all builds have saved, and its stages,
+  processes, tokens, dependencies and progress have to fit together. That can't tell the real save
+  from an older one, or from one that has lost a process along with its token, or the keys of a job
+  that has opened. One that has lost both `tokens` and `next_token`, as it does if an earlier build
+  saves it again, is taken for that build's, and its tokens start over.
 - `plan` panics if the graph library fails to order a change that it found no cycle in, and
   `advance` and `join` panic if version numbers or tokens run out.
 
@@ -165,7 +167,8 @@ a token start from any coordinator, even a restored one, and the rest from `Coor
 - That the steps that `plan` returns are the ones that the change then takes.
 - JSON: that a coordinator is restored as it was saved, even by the first release, and gives no
   token from before the save again. Also that a save or a message with a misnamed field is refused,
-  and that a damaged save is refused or can be finished.
+  that a range which has lost a field never counts as more work done, and that a damaged save is
+  refused or can be finished.
 - Size. test/large.stet adds and drops 100,000 elements, with 100,000 processes and as many ranges,
   in about two seconds. Two things take time with the square of their size: a chain of elements
   that each depend on the next (6 s for 8,000), and ranges that are reported in a random order

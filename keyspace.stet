@@ -9,10 +9,11 @@ import json { Json }
 // The keys from `start` up to but not including `end`. With no end, it includes all later keys.
 pub data KeyRange { start: List<u8>, end: List<u8>? = none }
 
-// A range with a misnamed field is refused, since it would be read as covering too many keys.
+// A range with a lost or misnamed field is refused, since it would be read as covering too many
+// keys. So an open one says that its end is null.
 pub KeyRange is Json {
   fn put_to(self, edit out: json.Out, levels: format.Levels) {
-    SentRange { start: @start, end: @end }.put_to(edit out, levels)
+    SentRange.of(self).put_to(edit out, levels)
   }
 
   fn get_from<I: format.Reader of json.In>(edit input: I, levels: format.Levels) -> KeyRange? {
@@ -21,15 +22,22 @@ pub KeyRange is Json {
       return input.read_or_unfit(none, "must have no unknown field")
     }
 
-    KeyRange { start: sent.start, end: sent.end }
+    end = sent.end
+      else return input.read_or_unfit(none, "must have an end, which is null if it's open")
+    KeyRange { start: sent.start, end }
   }
 }
 
-// `others` collects the fields that a reader would otherwise skip.
+// `end` is none if it's missing, and some(none) if it's null. `others` collects the fields that a
+// reader would otherwise skip.
 data SentRange is Json {
   start: List<u8>,
-  end: List<u8>?,
+  end: List<u8>??,
   others: json.Unknown = json.Unknown.empty(),
+}
+
+fn SentRange.of(range: KeyRange) -> SentRange {
+  SentRange { start: range.start, end: some(range.end) }
 }
 
 pub fn KeyRange.all() -> KeyRange {
@@ -66,7 +74,33 @@ pub type KeySet { pub readonly ranges: List<KeyRange> }
   claim every range in @ranges { not range.is_empty() }
   claim every i in 1..@ranges.size { @ranges[i - 1].ends_by(@ranges[i].start) }
 
-pub KeySet is Json
+// Earlier builds saved an open range with no end, so here that's accepted. These are the keys that
+// are left, and a range that has lost its end can only add to them.
+pub KeySet is Json {
+  fn put_to(self, edit out: json.Out, levels: format.Levels) {
+    SavedKeys { ranges: @ranges.map(SentRange.of) }.put_to(edit out, levels)
+  }
+
+  fn get_from<I: format.Reader of json.In>(edit input: I, levels: format.Levels) -> KeySet? {
+    saved = try SavedKeys.get_from(edit input, levels)
+    if saved.ranges.any(sent => sent.others != json.Unknown.empty()) {
+      return input.read_or_unfit(none, "must have no range with an unknown field")
+    }
+
+    ranges = saved.ranges.map(sent => KeyRange { start: sent.start, end: sent.end else none })
+    input.read_or_unfit(KeySet.of(ranges), "must have ranges that are in order, and not empty")
+  }
+}
+
+data SavedKeys is Json { ranges: List<SentRange> }
+
+fn KeySet.of(take ranges: List<KeyRange>) -> KeySet? {
+  for at, range in ranges {
+    if range.is_empty() or (at > 0 and not ranges[at - 1].ends_by(range.start)) { return none }
+  }
+
+  KeySet { ranges }
+}
 
 pub fn KeySet.all() -> KeySet {
   claim not result.is_empty()

@@ -48,6 +48,7 @@ test "a range with misspelled fields isn't read as every key" {
     `{"start":"","stop":"bQ=="}`,
     `{"start":"","End":"bQ=="}`,
     `{"start":"","others":{}}`,
+    `{"start":"","end":null,"stop":"bQ=="}`,
     `{"begin":"bQ=="}`,
     `{}`,
   )
@@ -56,9 +57,9 @@ test "a range with misspelled fields isn't read as every key" {
   expect json.decode<List<KeyRange>>("[{sent}]") fails json.Error { .. }
 }
 
-test "a range is open if its end is left out or null, but not if that's empty" {
-  expect json.decode<KeyRange>(each(`{"start":"bQ=="}`, `{"end":null,"start":"bQ=="}`))
-    == KeyRange.starting_at("m")
+test "a range is open if its end is null, but not if that's left out or empty" {
+  expect json.decode<KeyRange>(`{"end":null,"start":"bQ=="}`) == KeyRange.starting_at("m")
+  expect json.try_decode<KeyRange>(`{"start":"bQ=="}`) is none
   expect json.decode<KeyRange>(`{"start":"","end":""}`).is_empty()
 }
 
@@ -94,4 +95,15 @@ test "a saved set whose range has lost a field is refused, or has no fewer keys 
       }
     }
   }
+}
+
+test "a saved set is refused if a range is empty, out of order or overlaps the next" {
+  ranges = each(
+    `{"start":"bQ==","end":"bQ=="}`,
+    `{"start":"bQ==","end":null},{"start":"","end":"Zw=="}`,
+    `{"start":"","end":"cA=="},{"start":"bQ==","end":null}`,
+    `{"start":""},{"start":"bQ=="}`,
+  )
+
+  expect json.try_decode<KeySet>(`{"ranges":[` + ranges + `]}`) is none
 }

@@ -21,6 +21,7 @@ data Report is Json { keys: KeyRange }
 fn main() {
   Console.print(json.encode(json.decode<Report>(`{"keys":{"start":"","end":"bQ=="}}`)))
   _ = json.decode<Report>(`{"keys":{"start":"","stop":"bQ=="}}`) catch e { Console.print("{e}") }
+  _ = json.decode<Report>(`{"keys":{"start":""}}`) catch e { Console.print("{e}") }
 }
 END
 
@@ -28,6 +29,7 @@ stet run src/main.stet > printed
 diff - printed <<'END'
 {"keys":{"start":"","end":"bQ=="}}
 "keys": must have no unknown field
+"keys": must have an end, which is null if it's open
 END
 
 sed -n '/^```stet$/,/^```$/{/^```/!p;}' "$package/README.md" > example

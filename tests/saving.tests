@@ -18,25 +18,27 @@ const mid_backfill = `{"status":"applying",`
   + `"unpurged":{"fax":{"ranges":[{"start":""}]},"by_fax":{"ranges":[{"start":""}]}}}`
 
 // The same coordinator, as it's saved today.
-const with_tokens =
-  mid_backfill.replace(`["bo"]`, `["bo"],"tokens":{"ann":1,"bo":2},"next_token":3`)
+const saved_today = mid_backfill
+  .replace(`["bo"]`, `["bo"],"tokens":{"ann":1,"bo":2},"next_token":3`)
+  .replace(`{"start":""}`, `{"start":"","end":null}`)
+  .replace(`{"start":"cA=="}`, `{"start":"cA==","end":null}`)
 
 test "a coordinator that the first release saved is restored, and saved in today's form" {
-  coordinator = json.decode<Coordinator>(each(mid_backfill, with_tokens))
+  coordinator = json.decode<Coordinator>(each(mid_backfill, saved_today))
   job = Job { task: :backfill, element: "email", version: 4 }
   expect coordinator.jobs() == [job] and coordinator.lagging() == ["bo"]
   expect coordinator.remaining_keys(job) == [KeyRange.between("", "g"), KeyRange.starting_at("p")]
-  expect json.encode(coordinator) == with_tokens
+  expect json.encode(coordinator) == saved_today
 }
 
 test "a saved coordinator with a missing field is refused" {
   fields = "status fleet latest current behind plan entries role depends_on dependents phase "
     + "previous unverified unpurged ranges start end tokens next_token"
   name = "\"{each(fields.words().list())}\":"
-  expect with_tokens.contains(name)
+  expect saved_today.contains(name)
 
   // A new coordinator is tried too, since its fields hold what a default would.
-  for saved in [copy mid_backfill, copy with_tokens, json.encode(Coordinator.new([]))] {
+  for saved in [copy mid_backfill, copy saved_today, json.encode(Coordinator.new([]))] {
     if saved.contains(name) {
       expect json.try_decode<Coordinator>(saved.replace(name, `"lost":`)) is none
     }
@@ -138,7 +140,7 @@ test "a save is refused if a token is lost, is shared, or would be given again" 
     ("fleet tokens ann", some("-1")),
   )
 
-  expect_refused(json.decode<Coordinator>(with_tokens), path, value)
+  expect_refused(json.decode<Coordinator>(saved_today), path, value)
 }
 
 test "a save is refused if a process is lost, or has two versions" {
@@ -149,7 +151,7 @@ test "a save is refused if a process is lost, or has two versions" {
     ("fleet latest", "1"),
   )
 
-  expect_refused(json.decode<Coordinator>(with_tokens), path, value)
+  expect_refused(json.decode<Coordinator>(saved_today), path, value)
 }
 
 test "a save whose tokens are damaged isn't taken for one from before there were tokens" {
@@ -161,7 +163,7 @@ data Server is Json { coordinator: Coordinator }
 
 test "an earlier build's save is restored inside a program's own record too" {
   server = json.decode<Server>(`{"coordinator":` + mid_backfill + `}`)
-  expect json.encode(server.coordinator) == with_tokens
+  expect json.encode(server.coordinator) == saved_today
 }
 
 const elements: List<Text> = ["fax", "by_fax", "email", "by_email"]
