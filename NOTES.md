@@ -1,11 +1,11 @@
 # Notes
 
 ## Open questions about the spec
-- **Should a change have to give its empty lists?** In JSON, a change or an element may leave one
-  out. So a change that loses its `add` on the way only drops, and an element that loses its
-  `depends_on` has no dependencies. Requiring them would stop that, but would break such senders.
+None.
 
 ## Rules that must always hold
+A process that's dropped because its lease ran out counts as having left.
+
 1. My running processes are never more than one version apart.
 2. No process reads an element that another doesn't write, or writes one that another doesn't delete.
 3. A backfill begins only after every process writes the new element.
@@ -15,10 +15,13 @@
 7. No element is ever at a later stage than one that it depends on.
 8. A misnamed field in a save or a message is refused, and never read as less work to do.
 9. A save is refused if it shows work done before that could begin, or a change that can't end.
-10. No leave or version report from an earlier run of a process, however late or often it comes,
-    changes anything about a later run.
+10. No leave, version report or renewal from an earlier run of a process, however late or often it
+    comes, changes anything about a later run.
 11. A range that has lost a field is never read as more work done.
 12. A save from any earlier build restores, and its change can be finished.
+13. Unless it leaves, a process is waited for until every deadline that it was ever told has come,
+    even across a save and a restore.
+14. A leased process never lags behind a version for longer than its lease's length.
 
 ## Other rules
 - Only one change runs at a time. It's over when every process runs its last version, and `advance`
@@ -31,6 +34,14 @@
   join would be given one that's in use.
 - The processes in a save from before tokens get the same tokens each time that it's restored.
 - A process may repeat its version, but a report of an earlier one is refused.
+- A run keeps the lease's length that it joined with, and one that joined without a lease can't
+  take one later. It has to leave and join again.
+- A join or a renewal is refused if its new deadline would be past the largest Int. Such a renewal
+  doesn't count as a report either. One with the version before sets no new deadline, so it's never
+  refused for that.
+- A save is refused if it has lost the time, or all or part of one process's lease, or has a lease
+  that belongs to no process, is already over, or has more left than its length.
+- A save from before leases restores at time 0, with no leases.
 - A job lasts for one version. A report for one that's done, or from another version, is refused.
   But `report_invalid` counts until the next version is published, even if the element had passed.
   Once the switch is published it's refused, even from a worker that's still on the version before.
@@ -47,6 +58,7 @@
 - Dropping an element doesn't drop its dependents. The change is refused unless it names them too.
 - An empty change finishes without a new version.
 - In JSON, a range, a change or an element with an unknown field is refused. A change or an element
-  may leave out a list that's empty, but duties and a saved coordinator need all their fields.
+  may leave out a list that's empty, so one that loses a list on the way is read as having none.
+  Duties, the answer to a join or a renewal, and a saved coordinator need all their fields.
 - In a save, a range with no `end` is open, as earlier builds wrote it. A save lists the keys that
   are left, so an `end` that's lost there can only ask for work again.
