@@ -1,0 +1,71 @@
+// The time, and the leases that haven't run out by then.
+
+import json { Json }
+import sorted { SortedMap }
+
+// A whole number, in the caller's own unit.
+pub type Time = Int where it >= 0
+
+pub data Lease is Json { length: Int, deadline: Time }
+
+// Whether the lease isn't over yet, and has no more left than its length.
+pub fn Lease.is_running_at(self, time: Time) -> Bool { 0 < @deadline - time <= @length }
+
+pub type LeaseError = too_short(Int) | too_long(Int)
+
+LeaseError is Shown {
+  fn text(self) -> Text {
+    match self {
+      :too_short(length) => "a lease of {length} is too short, since the least is 1"
+      :too_long(length) => "a lease of {length} would end at a time that's too large to hold"
+    }
+  }
+}
+
+pub type Leases {
+  pub readonly time: Time,
+  pub readonly held: Map<Text, Lease>,
+  // The same leases in the order that they run out, so that giving the time needn't search them.
+  by_deadline: SortedMap<(Int, Text), ()>,
+}
+  claim every _, lease in @held { lease.is_running_at(@time) }
+  claim @by_deadline.is_valid()
+  claim every process, lease in @held { @by_deadline.has((lease.deadline, process)) }
+  claim every entry in @by_deadline.entries() { @held.get(entry.key.1)?.deadline == entry.key.0 }
+
+pub fn Leases.new(time: Time) -> Leases {
+  Leases { time, held: Map(), by_deadline: SortedMap.new() }
+}
+
+// Returns a lease that begins now, and which nobody holds yet.
+pub fn Leases.offer(self, length: Int) -> Lease fails LeaseError {
+  if length < 1 { fail :too_short(length) }
+  Lease { length, deadline: @time.checked_add(length) else fail :too_long(length) }
+}
+
+// Gives the process this lease, in place of any that it had.
+pub fn Leases.grant(edit self, process: Str, lease: Lease) {
+  proved require lease.is_running_at(@time)
+
+  @end(process)
+  @held[process] = lease
+  _ = @by_deadline.put((lease.deadline, process), ())
+}
+
+pub fn Leases.end(edit self, process: Str) {
+  lease = @held.swap_remove(process) else return
+  _ = @by_deadline.remove((lease.deadline, process))
+}
+
+// Returns the process whose lease runs out first, if that's by this time. A tie goes by name.
+pub fn Leases.first_due(self, time: Int) -> Text? {
+  (deadline, process) = (try @by_deadline.first()).key
+  if deadline <= time { process } else { none }
+}
+
+// An earlier time does nothing.
+pub fn Leases.move_to(edit self, time: Int) {
+  proved require every _, lease in @held { time < lease.deadline }
+
+  @time = max(@time, time)
+}
