@@ -1,7 +1,8 @@
-// The running processes, and the version and the token that each of them has.
+// The running processes, and the version, the token and any lease that each of them has.
 
 import format
 import json { Json }
+import ./leases { Lease, LeaseError, Leases, Time }
 
 pub type Version = Int where it >= 1
 
@@ -30,6 +31,9 @@ ProcessError is Shown {
   }
 }
 
+// A run of a process that was dropped because its lease ran out.
+pub data Expired { process: Text, token: Token }
+
 // A process runs either the latest version or the one before, so no wider gap can be recorded.
 pub type Fleet {
   pub readonly latest: Version,
@@ -38,8 +42,10 @@ pub type Fleet {
   tokens: Map<Text, Token>,
   // Tokens are given in order, so none from here on has been given yet.
   next_token: Token,
+  pub readonly leases: Leases,
 }
   claim fit_together(@latest, @current, @behind, @tokens, @next_token)
+  claim every process, _ in @leases.held { @tokens.has(process) }
 
 // Each process has one version and a token that has been given, and nobody else has a token.
 fn fit_together(
@@ -64,16 +70,26 @@ pub Fleet is Json {
       behind: @behind,
       tokens: @tokens,
       next_token: @next_token,
+      time: @leases.time,
+      leases: @leases.held,
+      lease_count: @leases.held.size,
     }.put_to(edit out, levels)
   }
 
   fn get_from<I: format.Reader of json.In>(edit input: I, levels: format.Levels) -> Fleet? {
-    SavedFleet { latest, current, behind, tokens: saved_tokens, next_token: saved_next, others } =
-      try SavedFleet.get_from(edit input, levels)
+    saved = try SavedFleet.get_from(edit input, levels)
+    leases = saved.restore_leases() else return input.read_or_unfit(
+      none,
+      "must have the time and all its leases, none of them over or with more left than its length",
+    )
+
+    is_before_leases = saved.is_before_leases()
+    SavedFleet { latest, current, behind, tokens: saved_tokens, next_token: saved_next, .. } =
+      take saved
     (tokens, next_token) = match take (saved_tokens, saved_next) {
       (some(tokens), some(next_token)) => (tokens, next_token)
       // If a save that had tokens were given new ones, an earlier run's could come round again.
-      (none, none) if others == json.Unknown.empty() => first_tokens(current.keys() + behind.keys())
+      (none, none) if is_before_leases => first_tokens(current.keys() + behind.keys())
       else => return input.read_or_unfit(none, "must have both tokens and next_token")
     }
 
@@ -85,22 +101,43 @@ pub Fleet is Json {
       )
     }
 
-    Fleet { latest, current, behind, tokens, next_token }
+    if not leases.held.all((process, _) => tokens.has(process)) {
+      return input.read_or_unfit(none, "must have no lease that belongs to no process")
+    }
+
+    Fleet { latest, current, behind, tokens, next_token, leases }
   }
 }
 
-// Builds from before there were tokens saved only the first three fields. Those have no defaults,
-// or a save that had lost one would forget running processes.
+// Builds from before there were tokens saved only the first three fields, and those from before
+// leases the first five. The three have no defaults, or a save that had lost one would forget
+// running processes.
 data SavedFleet {
   latest: Version,
   current: Set<Text>,
   behind: Set<Text>,
   tokens: Map<Text, Token>?,
   next_token: Token?,
+  time: Time?,
+  leases: Map<Text, Lease>?,
+  // Without this, a process that had lost its lease would pass for one that never had any.
+  lease_count: Int?,
   others: json.Unknown = json.Unknown.empty(),
 }
 
 SavedFleet is Json { null_is_none = false }
+
+// An unknown field may be a later one that's misnamed, and no earlier build wrote any.
+fn SavedFleet.is_before_leases(self) -> Bool {
+  @time is none and @leases is none and @lease_count is none and @others == json.Unknown.empty()
+}
+
+fn SavedFleet.restore_leases(self) -> Leases? {
+  if @is_before_leases() { return Leases.new(0) }
+  held = try @leases
+  if @lease_count != held.size { return none }
+  Leases.of(try @time, held)
+}
 
 // Returns a token for each of these processes, and the next one to give.
 fn first_tokens(processes: [Text]) -> (Map<Text, Token>, Token) {
@@ -110,7 +147,14 @@ fn first_tokens(processes: [Text]) -> (Map<Text, Token>, Token) {
 }
 
 pub fn Fleet.new() -> Fleet {
-  Fleet { latest: 1, current: Set(), behind: Set(), tokens: Map(), next_token: Token(1) }
+  Fleet {
+    latest: 1,
+    current: Set(),
+    behind: Set(),
+    tokens: Map(),
+    next_token: Token(1),
+    leases: Leases.new(0),
+  }
 }
 
 pub fn Fleet.version_of(self, process: Str) -> Version? {
@@ -118,6 +162,8 @@ pub fn Fleet.version_of(self, process: Str) -> Version? {
 }
 
 pub fn Fleet.token_of(self, process: Str) -> Token? { @tokens.get(process) }
+
+pub fn Fleet.lease_of(self, process: Str) -> Lease? { @leases.held.get(process) }
 
 // Whether it's too late for a join to be given this token.
 pub spec fn Fleet.is_spent(self, token: Token) -> Bool { token < @next_token }
@@ -142,6 +188,15 @@ pub fn Fleet.join(edit self, process: Str) -> Token fails ProcessError {
   @tokens[process] = token
   @current.add(process)
   token
+}
+
+// Returns the process's token and its deadline.
+pub fn Fleet.join_with_lease(edit self, process: Str, length: Int) -> (Token, Time)
+    fails ProcessError | LeaseError {
+  lease = @leases.offer(length)
+  token = @join(process)
+  @leases.grant(process, lease)
+  (token, lease.deadline)
 }
 
 pub fn Fleet.report(edit self, process: Str, token: Token, version: Int) fails ProcessError {
@@ -175,6 +230,21 @@ pub fn Fleet.leave(edit self, process: Str, token: Token) {
   @current.swap_remove(process)
   @behind.swap_remove(process)
   @tokens.swap_remove(process)
+  @leases.end(process)
+}
+
+pub fn Fleet.report_time(edit self, time: Int) -> List<Expired> {
+  var expired = List<Expired>()
+  while @leases.first_due(time) is some(process) {
+    decreases @leases.held.size
+
+    token = @token_of(process) else panic("a process that has a lease has a token")
+    @leave(process, token)
+    expired.push(Expired { process, token })
+  }
+
+  @leases.move_to(time)
+  expired
 }
 
 pub fn Fleet.publish(edit self) {

@@ -37,6 +37,17 @@ pub fn Leases.new(time: Time) -> Leases {
   Leases { time, held: Map(), by_deadline: SortedMap.new() }
 }
 
+// Returns none if a lease is over, or has more left than its length.
+pub fn Leases.of(time: Time, held: Map<Text, Lease>) -> Leases? {
+  var leases = Leases.new(time)
+  for process, lease in held {
+    if not lease.is_running_at(time) { return none }
+    leases.grant(process, lease)
+  }
+
+  leases
+}
+
 // Returns a lease that begins now, and which nobody holds yet.
 pub fn Leases.offer(self, length: Int) -> Lease fails LeaseError {
   if length < 1 { fail :too_short(length) }

@@ -5,13 +5,14 @@
 
 pub module
 
-part jobs, rollback
+part jobs, leasing, rollback
 
 must only panic explicitly
 
 import json { Json }
 import ./fleet { Fleet }
 import ./keyspace { KeySet }
+import ./leases
 import ./plans { Phase, Plan, Role }
 import ./stages
 import ./steps
@@ -20,6 +21,9 @@ pub type Stage = stages.Stage
 pub type Version = fleet.Version
 pub type Token = fleet.Token
 pub type ProcessError = fleet.ProcessError
+pub type Time = leases.Time
+pub type Expired = fleet.Expired
+pub type LeaseError = leases.LeaseError
 pub type KeyRange = keyspace.KeyRange
 pub type Element = plans.Element
 pub type Change = plans.Change
@@ -121,10 +125,10 @@ pub type Coordinator {
   // Each call leaves alone what isn't its business.
   claim every pub method except [begin] { identical(@plan, old @plan) }
   claim every pub method except [advance] { @version() == (old self).version() }
-  claim every pub method except [join, report_version, leave] {
+  claim every pub method except [join, join_with_lease, report_version, leave, report_time] {
     every process: Text { @version_of(process) == (old self).version_of(process) }
   }
-  claim every pub method except [join, leave] {
+  claim every pub method except [join, join_with_lease, leave, report_time] {
     every process: Text { @token_of(process) == (old self).token_of(process) }
   }
   claim every pub method except [begin, advance, roll_back, report_invalid] {

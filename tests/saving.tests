@@ -20,6 +20,7 @@ const mid_backfill = `{"status":"applying",`
 // The same coordinator, as it's saved today.
 const saved_today = mid_backfill
   .replace(`["bo"]`, `["bo"],"tokens":{"ann":1,"bo":2},"next_token":3`)
+  .replace(`"next_token":3`, `"next_token":3,"time":0,"leases":{},"lease_count":0`)
   .replace(`{"start":""}`, `{"start":"","end":null}`)
   .replace(`{"start":"cA=="}`, `{"start":"cA==","end":null}`)
 
@@ -33,7 +34,7 @@ test "a coordinator that the first release saved is restored, and saved in today
 
 test "a saved coordinator with a missing field is refused" {
   fields = "status fleet latest current behind plan entries role depends_on dependents phase "
-    + "previous unverified unpurged ranges start end tokens next_token"
+    + "previous unverified unpurged ranges start end tokens next_token time leases lease_count"
   name = "\"{each(fields.words().list())}\":"
   expect saved_today.contains(name)
 
@@ -157,6 +158,60 @@ test "a save is refused if a process is lost, or has two versions" {
 test "a save whose tokens are damaged isn't taken for one from before there were tokens" {
   damaged = each(`"Tokens":{"ann":1,"bo":2},"nextToken":3`, `"tokens":null,"next_token":null`)
   expect json.try_decode<Coordinator>(mid_backfill.replace(`["bo"]`, `["bo"],` + damaged)) is none
+}
+
+// At time 120, Ann has 10 left of her lease of 30, and Bo has no lease.
+const with_a_lease = saved_today.replace(
+  `"time":0,"leases":{},"lease_count":0`,
+  `"time":120,"leases":{"ann":{"length":30,"deadline":130}},"lease_count":1`,
+)
+
+test "a save keeps the time and each lease" {
+  coordinator = json.decode<Coordinator>(with_a_lease)
+  expect coordinator.time() == 120
+  expect coordinator.deadline_of("ann") == 130 and coordinator.deadline_of("bo") is none
+  expect json.encode(coordinator) == with_a_lease
+}
+
+test "a save is refused if it has lost the time, or all or part of a lease" {
+  path =
+    each("time", "leases", "lease_count", "leases ann", "leases ann length", "leases ann deadline")
+  value: Str? = each(none, some("null"))
+  expect_refused(json.decode<Coordinator>(with_a_lease), "fleet {path}", value)
+}
+
+test "a save is refused if a lease is over, or has more left than its length" {
+  (path, value) = each(
+    ("time", "130"),
+    ("time", "99"),
+    ("leases ann deadline", "120"),
+    ("leases ann deadline", "151"),
+    ("leases ann deadline", "{Int.min_value()}"),
+    ("leases ann length", "9"),
+    ("leases ann length", "0"),
+  )
+
+  expect_refused(json.decode<Coordinator>(with_a_lease), "fleet {path}", value)
+}
+
+test "a save is refused if a lease belongs to no process, or its time is before 0" {
+  expect json.try_decode<Coordinator>(with_a_lease.replace(`"ann":{`, `"cy":{`)) is none
+  expect_refused(json.decode<Coordinator>(saved_today), "fleet time", "-1")
+}
+
+test "a save that has lost some of its later fields isn't taken for an earlier build's" {
+  fields = ["tokens", "next_token", "time", "leases", "lease_count"]
+  lost = fields.filter(_ => each(false, true))
+  saved = each(with_a_lease, saved_today)
+  var save = json.decode<json.Tree>(saved), misnamed = copy saved
+  for field in lost {
+    damage(edit save, "fleet {field}", none)
+    misnamed = misnamed.replace("\"{field}\":", "\"lost_{field}\":")
+  }
+
+  is_some_builds = lost.is_empty() or lost == fields[2..] or lost == fields
+  expect (json.try_decode<Coordinator>(save.json()) is not none) == is_some_builds
+  expect (json.try_decode<Coordinator>(misnamed) is not none) == lost.is_empty()
 }
 
 data Server is Json { coordinator: Coordinator }

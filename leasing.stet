@@ -1,0 +1,24 @@
+// Leases, which say when it's safe to stop waiting for a process.
+
+part of staged
+
+// The deadline has no default, or a process whose message had lost it would never stop.
+pub data JoinedWithLease is Json { token: Token, duties: Duties, deadline: Time }
+
+// Returns the latest time that has been given, or 0.
+pub fn Coordinator.time(self) -> Time { @fleet.leases.time }
+
+// Like `join`, but the process has to stop touching the data by its deadline, and is dropped then.
+pub fn Coordinator.join_with_lease(edit self, process: Str, length: Int) -> JoinedWithLease
+    fails ProcessError | LeaseError {
+  (token, deadline) = @fleet.join_with_lease(process, length)
+  JoinedWithLease { token, duties: @duties(@version()), deadline }
+}
+
+// Gives the time, which has to have come. Each process whose deadline is at or before it is dropped
+// as if it had left, and they're returned by deadline and then by name. An earlier time does
+// nothing.
+pub fn Coordinator.report_time(edit self, time: Int) -> List<Expired> { @fleet.report_time(time) }
+
+// Returns none if the process has no lease, or isn't joined.
+pub fn Coordinator.deadline_of(self, process: Str) -> Time? { @fleet.lease_of(process)?.deadline }
