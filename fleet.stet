@@ -207,14 +207,32 @@ pub fn Fleet.report(edit self, process: Str, token: Token, version: Int) fails P
   claim if succeeds { @version_of(process) == version } else { identical(self, old self) }
   claim only_changed(process, old self, self)
 
-  running = @version_of(process) else fail :not_joined(process)
-  if @token_of(process) != token { fail :wrong_token(process) }
-  if version > @latest { fail :unpublished_version(version) }
-  if version < running { fail :outdated_version(version) }
+  @check_report(process, token, version)
   if version == @latest {
     @behind.swap_remove(process)
     @current.add(process)
   }
+}
+
+fn Fleet.check_report(self, process: Str, token: Token, version: Int) fails ProcessError {
+  running = @version_of(process) else fail :not_joined(process)
+  if @token_of(process) != token { fail :wrong_token(process) }
+  if version > @latest { fail :unpublished_version(version) }
+  if version < running { fail :outdated_version(version) }
+}
+
+// Returns the process's deadline. Only the latest version moves it, so that a process that's alive
+// but stuck runs out too.
+pub fn Fleet.renew(edit self, process: Str, token: Token, version: Int) -> Time
+    fails ProcessError | LeaseError {
+  @check_report(process, token, version)
+  lease = @lease_of(process) else fail LeaseError.no_lease(process)
+  if version < @latest { return lease.deadline }
+
+  renewed = @leases.offer(lease.length)
+  @report(process, token, version)
+  @leases.grant(process, renewed)
+  renewed.deadline
 }
 
 pub fn Fleet.leave(edit self, process: Str, token: Token) {

@@ -11,13 +11,14 @@ pub data Lease is Json { length: Int, deadline: Time }
 // Whether the lease isn't over yet, and has no more left than its length.
 pub fn Lease.is_running_at(self, time: Time) -> Bool { 0 < @deadline - time <= @length }
 
-pub type LeaseError = too_short(Int) | too_long(Int)
+pub type LeaseError = too_short(Int) | too_long(Int) | no_lease(Text)
 
 LeaseError is Shown {
   fn text(self) -> Text {
     match self {
       :too_short(length) => "a lease of {length} is too short, since the least is 1"
       :too_long(length) => "a lease of {length} would end at a time that's too large to hold"
+      :no_lease(process) => "process {process} has no lease to renew"
     }
   }
 }

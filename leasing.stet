@@ -5,6 +5,9 @@ part of staged
 // The deadline has no default, or a process whose message had lost it would never stop.
 pub data JoinedWithLease is Json { token: Token, duties: Duties, deadline: Time }
 
+// `version` is the latest. If the process doesn't run it yet, its deadline hasn't moved.
+pub data Renewed is Json { deadline: Time, version: Version }
+
 // Returns the latest time that has been given, or 0.
 pub fn Coordinator.time(self) -> Time { @fleet.leases.time }
 
@@ -13,6 +16,13 @@ pub fn Coordinator.join_with_lease(edit self, process: Str, length: Int) -> Join
     fails ProcessError | LeaseError {
   (token, deadline) = @fleet.join_with_lease(process, length)
   JoinedWithLease { token, duties: @duties(@version()), deadline }
+}
+
+// Reports a version, as `report_version` does. If it's the latest, the lease starts again from now.
+pub fn Coordinator.renew(edit self, process: Str, token: Token, version: Int) -> Renewed
+    fails ProcessError | LeaseError {
+  deadline = @fleet.renew(process, token, version)
+  Renewed { deadline, version: @version() }
 }
 
 // Gives the time, which has to have come. Each process whose deadline is at or before it is dropped

@@ -125,7 +125,7 @@ pub type Coordinator {
   // Each call leaves alone what isn't its business.
   claim every pub method except [begin] { identical(@plan, old @plan) }
   claim every pub method except [advance] { @version() == (old self).version() }
-  claim every pub method except [join, join_with_lease, report_version, leave, report_time] {
+  claim every pub method except [join, join_with_lease, report_version, renew, leave, report_time] {
     every process: Text { @version_of(process) == (old self).version_of(process) }
   }
   claim every pub method except [join, join_with_lease, leave, report_time] {

@@ -329,6 +329,18 @@ test "a refused process is told what was wrong" {
   expect refusal(() => coordinator.duties(1)) == "version 1 is out of date"
 }
 
+test "a refused lease says what was wrong" {
+  var coordinator = after_steps(add_email, 2)
+  ann = token(coordinator, "ann")
+  _ = coordinator.report_time(1)
+  expect refusal(() => coordinator.join_with_lease("cy", 0))
+    == "a lease of 0 is too short, since the least is 1"
+  expect refusal(() => coordinator.join_with_lease("cy", Int.max_value()))
+    == "a lease of 9223372036854775807 would end at a time that's too large to hold"
+  expect refusal(() => coordinator.renew("ann", ann, 3)) == "process ann has no lease to renew"
+  expect refusal(() => coordinator.renew("cy", ann, 3)) == "process cy hasn't joined, or has left"
+}
+
 test "a refused job says what was wrong" {
   var coordinator = after_steps(add_email, 3)
   expect refusal(() => coordinator.remaining_keys(job_for(coordinator, :purge, "fax")))
