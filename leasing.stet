@@ -8,6 +8,9 @@ pub data JoinedWithLease is Json { token: Token, duties: Duties, deadline: Time 
 // `version` is the latest. If the process doesn't run it yet, its deadline hasn't moved.
 pub data Renewed is Json { deadline: Time, version: Version }
 
+// When the wait for processes will be over at the latest.
+pub type Wait = nobody_lags | over_by(Time) | lagging_without_lease
+
 // Returns the latest time that has been given, or 0.
 pub fn Coordinator.time(self) -> Time { @fleet.leases.time }
 
@@ -32,3 +35,14 @@ pub fn Coordinator.report_time(edit self, time: Int) -> List<Expired> { @fleet.r
 
 // Returns none if the process has no lease, or isn't joined.
 pub fn Coordinator.deadline_of(self, process: Str) -> Time? { @fleet.lease_of(process)?.deadline }
+
+// Says how long those that lag can hold up the next version. It takes time for each of them.
+pub fn Coordinator.longest_wait(self) -> Wait {
+  if @fleet.is_caught_up() { return :nobody_lags }
+  var last: Time = 0
+  for process in @fleet.behind {
+    last = max(last, @deadline_of(process) else return :lagging_without_lease)
+  }
+
+  :over_by(last)
+}

@@ -2,7 +2,8 @@
 
 import json
 import staged {
-  Change, Coordinator, Expired, Job, JoinedWithLease, KeyRange, LeaseError, Renewed, Token,
+  Change, Coordinator, Expired, Job, JoinedWithLease, KeyRange, LeaseError, ProcessError, Renewed,
+  Token,
 }
 import ./helpers { add_index, with_email }
 
@@ -63,6 +64,104 @@ test "the answer to a join can be sent, but not without its deadline" {
   sent = json.encode(joined)
   expect json.decode<JoinedWithLease>(sent) == joined
   expect json.try_decode<JoinedWithLease>(sent.replace(`,"deadline":30`, "")) is none
+}
+
+// Takes web-1 to version 2 of the change, while web-2 stays silent until it's dropped. Returns
+// their tokens too.
+fn after_a_crash() -> (Coordinator, Token, Token) {
+  var coordinator = with_email()
+  _ = coordinator.report_time(100)
+  first = coordinator.join_with_lease("web-1", 30)
+  second = coordinator.join_with_lease("web-2", 30)
+  expect first.deadline == 130 and second.deadline == 130
+  expect coordinator.longest_wait() == :nobody_lags
+  coordinator.begin(add_index)
+  expect coordinator.advance() == :published(2) and coordinator.longest_wait() == :over_by(130)
+
+  _ = coordinator.report_time(110)
+  expect coordinator.renew("web-1", first.token, 2) == Renewed { deadline: 140, version: 2 }
+  expect coordinator.longest_wait() == :over_by(130)
+  expect coordinator.report_time(129).is_empty() and coordinator.advance() == :waiting_for_processes
+  expect coordinator.report_time(130) == [Expired { process: "web-2", token: second.token }]
+  expect coordinator.version() == 2
+  (coordinator, first.token, second.token)
+}
+
+test "a crashed process holds a change up only until its deadline" {
+  var coordinator = after_a_crash().0
+  expect coordinator.advance() == :published(3) and coordinator.longest_wait() == :over_by(140)
+}
+
+// Goes on to version 3, which web-1 is slow to take up.
+fn after_a_slow_upgrade() -> (Coordinator, Token, Token) {
+  (crashed, first, second) = after_a_crash()
+  var coordinator = crashed
+  expect coordinator.advance() == :published(3)
+  _ = coordinator.report_time(135)
+  expect coordinator.renew("web-1", first, 2) == Renewed { deadline: 140, version: 3 }
+  expect coordinator.renew("web-1", first, 1) fails ProcessError.outdated_version(1)
+  expect coordinator.renew("web-1", first, 4) fails ProcessError.unpublished_version(4)
+
+  _ = coordinator.report_time(139)
+  coordinator.report_version("web-1", first, 3)
+  expect coordinator.longest_wait() == :nobody_lags and coordinator.deadline_of("web-1") == 140
+  expect coordinator.renew("web-1", first, 3) == Renewed { deadline: 169, version: 3 }
+  (coordinator, first, second)
+}
+
+test "only a renewal with the latest version moves a deadline" {
+  expect after_a_slow_upgrade().0.deadline_of("web-1") == 169
+}
+
+test "a dropped process can't renew, and its name starts afresh" {
+  (upgraded, first, dropped) = after_a_slow_upgrade()
+  var coordinator = upgraded
+  expect coordinator.renew("web-2", dropped, 3) fails ProcessError.not_joined("web-2")
+  joined = coordinator.join_with_lease("web-2", 10)
+  expect joined.duties.version == 3 and joined.deadline == 149
+  expect joined.token != dropped and joined.token != first
+  expect coordinator.report_time(50).is_empty() and coordinator.time() == 139
+
+  _ = coordinator.report_time(145)
+  expect coordinator.renew("web-2", dropped, 3) fails ProcessError.wrong_token("web-2")
+  coordinator.leave("web-2", dropped)
+  expect coordinator.deadline_of("web-2") == 149
+
+  coordinator.leave("web-2", joined.token)
+  _ = coordinator.join("web-2")
+  expect coordinator.report_time(200) == [Expired { process: "web-1", token: first }]
+}
+
+test "time never drops a process that has no lease" {
+  var coordinator = with_email()
+  for (process, length) in [("c", 5), ("b", 9), ("a", 9)] {
+    _ = coordinator.join_with_lease(process, length)
+  }
+
+  d = coordinator.join("d").token
+  coordinator.begin(add_index)
+  expect coordinator.advance() == :published(2)
+  expect coordinator.longest_wait() == :lagging_without_lease
+  expect coordinator.report_time(1000).map(expired => expired.process) == ["c", "a", "b"]
+  expect coordinator.deadline_of("d") is none
+
+  expect coordinator.renew("d", d, 2) fails LeaseError.no_lease("d")
+  expect coordinator.lagging() == ["d"]
+  coordinator.report_version("d", d, 2)
+  expect coordinator.advance() == :published(3)
+}
+
+test "the wait is for the last deadline of those that lag, and of no others" {
+  var coordinator = with_email()
+  for (process, length) in [("a", 5), ("b", 9), ("c", 7)] {
+    _ = coordinator.join_with_lease(process, length)
+  }
+
+  coordinator.begin(add_index)
+  expect coordinator.advance() == :published(2)
+  _ = coordinator.join_with_lease("later", 50)
+  _ = coordinator.join("unleased")
+  expect coordinator.longest_wait() == :over_by(9)
 }
 
 test "a renewal whose deadline can't be held isn't a report either" {
