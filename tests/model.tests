@@ -4,7 +4,8 @@
 import json
 import random
 import staged {
-  Cause, Change, Coordinator, Duties, Element, Job, KeyRange, Status, Task, Token, Violation,
+  Cause, Change, Coordinator, Duties, Element, Expired, Job, KeyRange, Renewed, Status, Task, Token,
+  Violation, Wait,
 }
 
 const names: List<Text> = ["a", "b", "c", "d"]
@@ -18,11 +19,16 @@ const public = 4
 // The key space has two halves.
 const halves: List<KeyRange> = [KeyRange { start: [], end: ['m'] }, KeyRange { start: ['m'] }]
 
+// A run's lease is never removed, and counts for as long as that run is joined.
+data Lease { length: Int, deadline: Int }
+
 data Model {
   version: Int = 1,
   processes: Map<Text, Int> = Map(),
   // Every join there has been, in order, and the token that it was given.
   runs: List<(Text, Token)> = [],
+  time: Int = 0,
+  leases: Map<Token, Lease> = Map(),
   stages: Map<Text, Int> = Map.of(names, name => (name, absent)),
   // The stages of the version before the latest.
   earlier: Map<Text, Int> = Map(),
@@ -72,6 +78,8 @@ fn Model.begin(edit self, change: Change) -> Bool {
     version: @version,
     processes: @processes,
     runs: @runs,
+    time: @time,
+    leases: @leases,
     stages: @stages,
     depends_on,
     has_begun: true,
@@ -86,6 +94,44 @@ fn Model.begin(edit self, change: Change) -> Bool {
 fn Model.token_of(self, process: Text) -> Token? {
   if not @processes.has(process) { return none }
   @runs.last_where(((name, _)) => name == process).map(((_, token)) => token)
+}
+
+fn Model.deadline_of(self, process: Text) -> Int? { @leases.get(try @token_of(process))?.deadline }
+
+fn Model.can_lease(self, length: Int) -> Bool { 1 <= length <= Int.max_value() - @time }
+
+fn Model.can_report(self, process: Text, token: Token, version: Int) -> Bool {
+  @token_of(process) == token
+    and @processes.get(process) is some(was)
+    and was <= version <= @version
+}
+
+fn Model.renew(edit self, process: Text, token: Token, version: Int) -> Renewed? {
+  if not @can_report(process, token, version) or not @leases.has(token) { return none }
+  if version == @version {
+    if not @can_lease(@leases[token].length) { return none }
+    @leases[token].deadline = @time + @leases[token].length
+  }
+
+  @processes[process] = version
+  Renewed { deadline: @leases[token].deadline, version: @version }
+}
+
+fn Model.report_time(edit self, time: Int) -> List<Expired> {
+  @time = max(@time, time)
+  expired = @runs
+    .filter(((name, token)) => @token_of(name) == token and @leases.has(token))
+    .filter(((_, token)) => @leases[token].deadline <= @time)
+    .sorted_by(((name, token)) => (@leases[token].deadline, name.bytes))
+    .map(((process, token)) => Expired { process, token })
+  for run in expired { _ = @processes.swap_remove(run.process) }
+  expired
+}
+
+fn Model.longest_wait(self) -> Wait {
+  deadlines = @lagging().filter_map(process => @deadline_of(process))
+  if deadlines.size < @lagging().size { return :lagging_without_lease }
+  :over_by(deadlines.max() else return :nobody_lags)
 }
 
 fn Model.is_caught_up(self) -> Bool { @processes.all((_, version) => version == @version) }
@@ -223,7 +269,7 @@ fn call_both(edit real: Coordinator, edit model: Model, edit rng: random.Rng) {
   is_open = model.jobs().has(job)
   ask_both(real, model, version, job, is_open)
 
-  match rng.below(100) {
+  match rng.below(125) {
     0..=4 => {
       if model.processes.has(process) {
         expect real.join(process) fails :already_joined(_)
@@ -241,8 +287,7 @@ fn call_both(edit real: Coordinator, edit model: Model, edit rng: random.Rng) {
       if is_held { _ = model.processes.swap_remove(process) }
     }
     7..=31 => {
-      is_fair =
-        is_held and model.processes.get(process) is some(was) and was <= version <= model.version
+      is_fair = model.can_report(process, token, version)
       expect (real.report_version(process, token, version) succeeds) == is_fair
       if is_fair { model.processes[process] = version }
     }
@@ -269,6 +314,31 @@ fn call_both(edit real: Coordinator, edit model: Model, edit rng: random.Rng) {
     }
     76 => real = json.decode<Coordinator>(json.encode(real))
     77 => expect (real.roll_back() succeeds) == model.roll_back()
+    100..=107 => {
+      // The longest lease can't be renewed once the time has moved.
+      longest = Int.max_value() - model.time
+      length = [-1, 0, 1, 2, 3, 5, 8, 13, longest, Int.max_value()][rng.below(10)]
+      if model.processes.has(process) or not model.can_lease(length) {
+        expect not (real.join_with_lease(process, length) succeeds)
+      } else {
+        joined = real.join_with_lease(process, length)
+        expect joined.duties == model.duties(model.version)
+        expect joined.deadline == model.time + length
+        expect model.runs.all(((_, given)) => given != joined.token)
+        model.runs.push((process, joined.token))
+        model.processes[process] = model.version
+        model.leases[joined.token] = Lease { length, deadline: model.time + length }
+      }
+    }
+    108..=117 => if model.renew(process, token, version) is some(renewed) {
+      expect real.renew(process, token, version) == renewed
+    } else {
+      expect not (real.renew(process, token, version) succeeds)
+    }
+    118..=124 => {
+      time = model.time + [-2, 0, 1, 1, 1, 2, 6][rng.below(7)]
+      expect real.report_time(time) == model.report_time(time)
+    }
     else => {
       add = some_names(edit rng, 3)
         .map(name => Element { name, depends_on: some_names(edit rng, 4) })
@@ -280,7 +350,7 @@ fn call_both(edit real: Coordinator, edit model: Model, edit rng: random.Rng) {
 
 test "the coordinator agrees with the model" (seed: u64) {
   var real = Coordinator.new([]), model = Model {}, rng = random.new(seed)
-  for _ in 0..1_500 {
+  for _ in 0..1_900 {
     call_both(edit real, edit model, edit rng)
     expect real.version() == model.version and real.is_busy() == model.is_busy
     expect real.status == model.status()
@@ -290,5 +360,7 @@ test "the coordinator agrees with the model" (seed: u64) {
     expect real.lagging().sorted() == model.lagging()
     expect model.processes.all((process, version) => real.version_of(process) == version)
     expect processes.all(process => real.token_of(process) == model.token_of(process))
+    expect processes.all(process => real.deadline_of(process) == model.deadline_of(process))
+    expect real.time() == model.time and real.longest_wait() == model.longest_wait()
   }
 }
