@@ -1,8 +1,9 @@
 // Runs a small store whose processes follow their duties and nothing else, in a random order, while
 // changes come and go. It checks the data itself, and knows nothing of stages.
 
+import json
 import random
-import staged { Change, Coordinator, Duties, Element, Job, KeyRange, Token }
+import staged { Change, Coordinator, Duties, Element, Job, KeyRange, ProcessError, Token }
 
 const row_count = 4
 const field = Element { name: "field" }
@@ -41,25 +42,26 @@ fn Store.work_on(edit self, job: Job, row: Int) {
 }
 
 // A process goes on with the job that it has, even once that's over, until it next upgrades.
-data Process { token: Token, duties: Duties, job: Job? = none }
+// Its deadline is the last that it heard of.
+data Process { token: Token, duties: Duties, job: Job? = none, deadline: Int? = none }
 
 data World {
   coordinator: Coordinator,
+  // The true time, which the coordinator may not have been given yet.
+  now: Int = 0,
   store: Store = Store {},
   processes: Map<Text, Process> = Map(),
-  // The runs that have left. Their messages may arrive at any time, and any number of times.
+  // The runs that have stopped. Their messages may arrive at any time, and any number of times.
   ended: List<(Text, Token)> = [],
 }
 
 // Frequent writes would soon mend a damaged row, so only one in `quietness` is made.
 fn World.act(edit self, edit rng: random.Rng, quietness: Int) {
   name = "process {rng.below(3)}"
-  if not @processes.has(name) {
-    joined = @coordinator.join(name)
-    @processes[name] = Process { token: joined.token, duties: joined.duties }
-  }
 
-  edit process = @processes[name]
+  // A name that has stopped without leaving can't be used again until its lease has run out.
+  if @coordinator.token_of(name) is none { @start(name, edit rng) }
+  edit process = @processes.get(name) else return
   row = rng.below(row_count)
 
   match rng.below(100) {
@@ -67,8 +69,13 @@ fn World.act(edit self, edit rng: random.Rng, quietness: Int) {
     0..=19 => @store.write(process.duties, row, rng.below(3))
     20..=24 => @store.write(process.duties, row, none)
     25..=36 => process = Process {
-      token: process.token,
+      ..process,
       duties: @coordinator.duties(@coordinator.version()),
+      job: none,
+    }
+    37..=44 if process.deadline is not none => {
+      renewed = @coordinator.renew(name, process.token, process.duties.version)
+      if rng.below(4) > 0 { process.deadline = renewed.deadline }  // The answer may be lost.
     }
     37..=51 => @coordinator.report_version(name, process.token, process.duties.version)
     52..=61 => {
@@ -84,22 +91,53 @@ fn World.act(edit self, edit rng: random.Rng, quietness: Int) {
     else => if rng.below(8) == 0 {
       @coordinator.roll_back() catch :too_late | :no_change_in_progress {}
     } else {
-      @coordinator.leave(name, process.token)
-      @ended.push((name, process.token))
-      _ = @processes.swap_remove(name)
+      // One that has a lease may crash, and never leave.
+      if process.deadline is none or rng.below(2) == 0 { @coordinator.leave(name, process.token) }
+      @stop(name)
     }
+  }
+}
+
+fn World.start(edit self, name: Str, edit rng: random.Rng) {
+  if rng.below(4) == 0 {
+    joined = @coordinator.join(name)
+    @processes[name] = Process { token: joined.token, duties: joined.duties }
+  } else {
+    joined = @coordinator.join_with_lease(name, 1 + rng.below(20))
+    @processes[name] = Process {
+      token: joined.token,
+      duties: joined.duties,
+      deadline: joined.deadline,
+    }
+  }
+}
+
+fn World.stop(edit self, name: Str) {
+  process = @processes.swap_remove(name) else panic("{name} should be running")
+  @ended.push((name, process.token))
+}
+
+// Each process works right up to its deadline, and the coordinator may be told the time late.
+fn World.pass_time(edit self, edit rng: random.Rng) {
+  @now += 1
+  for name in @processes.keys() {
+    if @processes[name].deadline is some(deadline) and deadline <= @now { @stop(name) }
+  }
+
+  _ = @coordinator.report_time(@now - [0, 0, 0, 1, 3][rng.below(5)])
+  if rng.below(10) == 0 {
+    @coordinator = json.decode<Coordinator>(json.encode(@coordinator))
   }
 }
 
 // A run that was evicted may still hear of new versions, and report them.
 fn World.deliver_late_message(edit self, edit rng: random.Rng) {
   (name, token) = rng.choice(@ended) else return
-  if rng.below(2) == 0 {
-    @coordinator.leave(name, token)
-  } else {
-    @coordinator.report_version(name, token, @coordinator.version()) catch :wrong_token(_)
-      | :not_joined(_) {}
-  }
+  match rng.below(3) {
+    0 => @coordinator.leave(name, token)
+    1 => @coordinator.report_version(name, token, @coordinator.version())
+    else => _ = @coordinator.renew(name, token, @coordinator.version())
+  } catch ProcessError.wrong_token(_) | ProcessError.not_joined(_) {}
 }
 
 fn report(edit coordinator: Coordinator, job: Job, row: Int, is_valid: Bool) {
@@ -127,6 +165,7 @@ fn World.begin_any_change(edit self, edit rng: random.Rng) {
 fn World.expect_consistent(self) {
   whole_index = Set.of(@store.rows.map((row, value) => (value, row)))
   for name, process in @processes {
+    expect @coordinator.token_of(name) == process.token
     expect @coordinator.version_of(name) is some(counted) and counted <= process.duties.version
     if process.duties.to_read.has("field") { expect @store.field == @store.rows }
     if process.duties.to_read.has("index") { expect @store.index == whole_index }
@@ -142,6 +181,7 @@ fn run(seed: u64, actions: Int, quietness: Int) -> Set<Text> {
   for _ in 0..actions {
     world.act(edit rng, quietness)
     if rng.below(10) == 0 { world.deliver_late_message(edit rng) }
+    if rng.below(10) == 0 { world.pass_time(edit rng) }
     world.expect_consistent()
     match world.coordinator.status {
       :applied => seen.add("applied, with {world.coordinator.schema().size}")
