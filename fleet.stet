@@ -254,6 +254,26 @@ pub fn Fleet.leave(edit self, process: Str, token: Token) {
 pub fn Fleet.report_time(edit self, time: Int) -> List<Expired> {
   var expired = List<Expired>()
   while @leases.first_due(time) is some(process) {
+    invariant @latest == old @latest and @next_token == old @next_token
+    invariant @leases.time == old @leases.time
+    invariant not (old self).is_caught_up() or @is_caught_up()
+    invariant every name: Text {
+      if expired.any(run => run.process == name) {
+        (old self).is_due(name, time) and @version_of(name) is none
+      } else {
+        is_unchanged(name, old self, self)
+      }
+    }
+
+    invariant every run in expired { (old self).token_of(run.process) == run.token }
+    invariant every run in expired {
+      every name, _ in @leases.held { (old self).runs_out_before(run.process, name) }
+    }
+
+    invariant every i in 1..expired.size {
+      (old self).runs_out_before(expired[i - 1].process, expired[i].process)
+    }
+
     decreases @leases.held.size
 
     token = @token_of(process) else panic("a process that has a lease has a token")
@@ -274,13 +294,25 @@ pub fn Fleet.publish(edit self) {
   @latest = @latest.checked_add(1) else panic("no schema lives for 2^63 versions")
 }
 
-// Nobody else's version or token has changed, and nobody has fallen behind.
+// Nobody else's version, token or lease has changed, and nobody has fallen behind.
 pub spec fn only_changed(process: Str, before: Fleet, after: Fleet) -> Bool {
   after.latest == before.latest
     and (not before.is_caught_up() or after.is_caught_up())
-    and every other: Text {
-      other == process
-        or (after.version_of(other) == before.version_of(other)
-          and after.token_of(other) == before.token_of(other))
-    }
+    and every other: Text { other == process or is_unchanged(other, before, after) }
+}
+
+pub spec fn is_unchanged(process: Str, before: Fleet, after: Fleet) -> Bool {
+  after.version_of(process) == before.version_of(process)
+    and after.token_of(process) == before.token_of(process)
+    and after.lease_of(process) == before.lease_of(process)
+}
+
+pub spec fn Fleet.is_due(self, process: Str, time: Int) -> Bool {
+  @lease_of(process) is some(lease) and lease.deadline <= time
+}
+
+pub spec fn Fleet.runs_out_before(self, first: Str, second: Str) -> Bool {
+  @lease_of(first) is some(a)
+    and @lease_of(second) is some(b)
+    and (a.deadline < b.deadline or (a.deadline == b.deadline and first < second))
 }

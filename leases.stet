@@ -71,6 +71,16 @@ pub fn Leases.end(edit self, process: Str) {
 
 // Returns the process whose lease runs out first, if that's by this time. A tie goes by name.
 pub fn Leases.first_due(self, time: Int) -> Text? {
+  claim if result is some(first) {
+    @held.get(first) is some(due) and due.deadline <= time and every other, lease in @held {
+      other == first
+        or due.deadline < lease.deadline
+        or (due.deadline == lease.deadline and first < other)
+    }
+  } else {
+    every _, lease in @held { time < lease.deadline }
+  }
+
   (deadline, process) = (try @by_deadline.first()).key
   if deadline <= time { process } else { none }
 }

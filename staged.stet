@@ -131,6 +131,10 @@ pub type Coordinator {
   claim every pub method except [join, join_with_lease, leave, report_time] {
     every process: Text { @token_of(process) == (old self).token_of(process) }
   }
+  claim every pub method except [report_time] { @time() == (old self).time() }
+  claim every pub method except [join_with_lease, renew, leave, report_time] {
+    every process: Text { @fleet.lease_of(process) == (old @fleet).lease_of(process) }
+  }
   claim every pub method except [begin, advance, roll_back, report_invalid] {
     @status == old @status
   }
@@ -170,6 +174,8 @@ pub fn Coordinator.new(schema: [Element]) -> Coordinator fails PlanError {
   claim if succeeds {
     result.version() == 1 and every process: Text { result.version_of(process) is none }
   }
+
+  claim if succeeds { result.time() == 0 }
 
   claim if succeeds {
     every element in schema { result.dependencies_of(element.name) == element.depends_on }
@@ -327,6 +333,8 @@ pub fn Coordinator.join(edit self, process: Str) -> Joined fails ProcessError {
   claim if succeeds {
     @version_of(process) == @version() and @token_of(process) == result.token
   }
+
+  claim if succeeds { @deadline_of(process) is none }
 
   claim if succeeds {
     result.duties.version == @version() and @calls_for(result.duties)
