@@ -119,6 +119,9 @@ pub type Call =
   | advance
   | roll_back
   | join(Text)
+  | join_with_lease(Text, Int)
+  | renew(Text, Token, Int)
+  | report_time(Int)
   | leave(Text, Token)
   | report_version(Text, Token, Int)
   | report_covered(Job, KeyRange)
@@ -132,6 +135,9 @@ inline fn make(edit coordinator: Coordinator, call: Call) -> Bool {
     :advance => _ = coordinator.advance()
     :roll_back => coordinator.roll_back()
     :join(process) => _ = coordinator.join(process)
+    :join_with_lease(process, length) => _ = coordinator.join_with_lease(process, length)
+    :renew(process, token, version) => _ = coordinator.renew(process, token, version)
+    :report_time(time) => _ = coordinator.report_time(time)
     :leave(process, token) => coordinator.leave(process, token)
     :report_version(process, token, version) => coordinator.report_version(process, token, version)
     :report_covered(job, keys) => coordinator.report_covered(job, keys)
@@ -144,9 +150,9 @@ inline fn make(edit coordinator: Coordinator, call: Call) -> Bool {
   true
 }
 
-// A process runs the version that it joined at or last reported, until it leaves, and only calls
-// with its token are its own. That version is never more than one behind the latest, and the
-// process is named as lagging just when it's behind.
+// A process runs the version that it joined at or last reported, until it leaves or its deadline
+// is given as the time, and only calls with its token are its own. That version is never more than
+// one behind the latest, and the process is named as lagging just when it's behind.
 pub fn no_process_is_left_behind(schema: [Element], calls: [Call], process: Text) -> Bool {
   claim if succeeds { result }
 
@@ -157,14 +163,19 @@ pub fn no_process_is_left_behind(schema: [Element], calls: [Call], process: Text
     invariant coordinator.version_of(process) == running
     invariant coordinator.token_of(process) == held
 
+    deadline = coordinator.deadline_of(process)
     if make(edit coordinator, call) {
       match call {
-        :join(name) if name == process => {
+        :join(name) | :join_with_lease(name, _) if name == process => {
           running = coordinator.version()
           held = coordinator.token_of(process)
         }
-        :report_version(name, token, version) if name == process and held == token =>
-          running = version
+        :report_version(name, token, version) | :renew(name, token, version)
+          if name == process and held == token => running = version
+        :report_time(time) if deadline is some(due) and due <= time => {
+          running = none
+          held = none
+        }
         :leave(name, token) if name == process and held == token => {
           running = none
           held = none
@@ -187,6 +198,7 @@ pub fn no_token_is_given_twice(
   holder: Text,
   calls: [Call],
   newcomer: Text,
+  length: Int?,
 ) -> Bool {
   claim if succeeds { result }
 
@@ -197,21 +209,31 @@ pub fn no_token_is_given_twice(
     _ = make(edit coordinator, call)
   }
 
-  coordinator.join(newcomer).token != token
+  match length {
+    some(given) => coordinator.join_with_lease(newcomer, given).token != token
+    none => coordinator.join(newcomer).token != token
+  }
 }
 
-// Once a run of a process has left, its leaves and reports change nothing, whatever has happened
-// since. This starts from any coordinator, so the run may have come from a save.
+// Once a run of a process has left or been dropped, its leaves, reports and renewals change
+// nothing, whatever has happened since. This starts from any coordinator, so the run may have come
+// from a save.
 pub fn an_ended_run_changes_nothing(
   take coordinator: Coordinator,
   process: Text,
   calls: [Call],
   version: Int,
+  time: Int,
 ) -> Bool {
   claim result
 
   token = coordinator.token_of(process) else return true
-  coordinator.leave(process, token)
+  if coordinator.deadline_of(process) is some(deadline) and deadline <= time {
+    _ = coordinator.report_time(time)
+  } else {
+    coordinator.leave(process, token)
+  }
+
   for call in calls {
     invariant coordinator.is_spent(token) and coordinator.token_of(process) != token
 
@@ -220,7 +242,90 @@ pub fn an_ended_run_changes_nothing(
 
   before = copy coordinator
   _ = make(edit coordinator, :leave(process, token))
-  not make(edit coordinator, :report_version(process, token, version)) and coordinator == before
+  not make(edit coordinator, :report_version(process, token, version))
+    and not make(edit coordinator, :renew(process, token, version))
+    and coordinator == before
+}
+
+// Unless it leaves, a process is waited for until the time that's given reaches its deadline, and
+// for good if it has none. This starts from any coordinator, so it covers each deadline that a
+// join or a renewal has just told it, and one that came from a save.
+pub fn no_process_is_dropped_early(
+  take coordinator: Coordinator,
+  process: Text,
+  calls: [Call],
+) -> Bool {
+  claim result
+
+  token = coordinator.token_of(process) else return true
+  told = coordinator.deadline_of(process)
+  for call in calls {
+    invariant coordinator.token_of(process) == token
+    invariant if coordinator.deadline_of(process) is some(deadline) {
+      told is some(first) and first <= deadline
+    }
+
+    if call == :leave(process, token) { return true }
+    if call is :report_time(time) and told is some(deadline) and deadline <= time { return true }
+    _ = make(edit coordinator, call)
+  }
+
+  running = coordinator.version_of(process) else return false
+  _ = coordinator.advance()
+  coordinator.token_of(process) == token and coordinator.version() <= running + 1
+}
+
+// For as long as a leased run lags, less than its lease's length has passed since the latest
+// version was published.
+pub fn no_lease_lags_for_its_whole_length(
+  take coordinator: Coordinator,
+  process: Text,
+  length: Int,
+  calls: [Call],
+) -> Bool {
+  claim if succeeds { result }
+
+  token = coordinator.join_with_lease(process, length).token
+  var published_at = coordinator.time()
+  for call in calls {
+    invariant coordinator.token_of(process) == token and coordinator.length_of(process) == length
+    invariant coordinator.version_of(process) == coordinator.version()
+      or (coordinator.deadline_of(process) is some(deadline) and deadline - published_at <= length)
+
+    version = coordinator.version()
+    _ = make(edit coordinator, call)
+    if coordinator.token_of(process) != token { return true }
+    if coordinator.version() != version { published_at = coordinator.time() }
+    if coordinator.lagging().has(process) and coordinator.time() - published_at >= length {
+      return false
+    }
+  }
+
+  true
+}
+
+// Once the time that `longest_wait` named has been given, nobody lags behind that version,
+// whatever the processes did in between.
+pub fn a_wait_ends_when_it_was_said_to(
+  take coordinator: Coordinator,
+  calls: [Call],
+  process: Text,
+) -> Bool {
+  claim result
+
+  :over_by(end) = coordinator.longest_wait() else return true
+  version = coordinator.version()
+  for call in calls {
+    invariant coordinator.version() >= version
+    invariant if coordinator.version_of(process) is some(running) and running < version {
+      coordinator.deadline_of(process) is some(deadline) and deadline <= end
+    }
+
+    _ = make(edit coordinator, call)
+  }
+
+  _ = coordinator.report_time(end)
+  (coordinator.version_of(process) else version) >= version
 }
 
 // An element keeps the dependencies that it was last declared with, and is never at a later stage
