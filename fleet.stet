@@ -252,6 +252,8 @@ pub fn Fleet.leave(edit self, process: Str, token: Token) {
 }
 
 pub fn Fleet.report_time(edit self, time: Int) -> List<Expired> {
+  claim terminates
+
   var expired = List<Expired>()
   while @leases.first_due(time) is some(process) {
     invariant @latest == old @latest and @next_token == old @next_token
