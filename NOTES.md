@@ -41,7 +41,8 @@ A process that's dropped because its lease ran out counts as having left.
   refused for that.
 - A save is refused if it has lost the time, or all or part of one process's lease, or has a lease
   that belongs to no process, is already over, or has more left than its length.
-- A save from before leases restores at time 0, with no leases.
+- A save from before leases restores at time 0, with no leases. It's refused if its `fleet` has an
+  unknown field, since that may be the time or the leases under a wrong name.
 - A job lasts for one version. A report for one that's done, or from another version, is refused.
   But `report_invalid` counts until the next version is published, even if the element had passed.
   Once the switch is published it's refused, even from a worker that's still on the version before.

@@ -83,37 +83,101 @@ Keys are strings of bytes, and a job has to cover all of them: begin the first r
 leave the last one open with `KeyRange.starting_at(key)`. For unsigned numbers, use `n.be_bytes()`.
 In a JSON message, a range needs both its `start` and its `end`, and an open one says `"end":null`.
 
+## Leases
+
+A process that joins without a lease holds a change up until it reports or leaves. One that joins
+with a lease promises to stop touching the data by its deadline, so the coordinator can stop waiting
+for it then. You give the time, as a whole number in your own unit.
+
+```stet
+import local/staged { Change, Coordinator, Element }
+
+fn main() {
+  var coordinator = Coordinator.new([Element { name: "email" }])
+  _ = coordinator.report_time(100)
+  web = coordinator.join_with_lease("web-1", 30)  // It has to stop by web.deadline, which is 130.
+  _ = coordinator.join_with_lease("web-2", 30)  // This one crashes.
+  coordinator.begin(Change { add: [Element { name: "by_email", depends_on: ["email"] }] })
+  _ = coordinator.advance()
+
+  // A process renews with the version that it runs. If there's a later one, its deadline stays.
+  _ = coordinator.report_time(110)
+  var duties = web.duties
+  var renewed = coordinator.renew("web-1", web.token, duties.version)
+  if renewed.version > duties.version {
+    // It takes up the latest duties, finishes its older transactions, and only then says so.
+    duties = coordinator.duties(renewed.version)
+    renewed = coordinator.renew("web-1", web.token, duties.version)
+  }
+
+  Console.print("web-1 may run until {renewed.deadline}")
+  if coordinator.longest_wait() is :over_by(time) { Console.print("the wait is over by {time}") }
+
+  // Later, once your clock says 130:
+  for expired in coordinator.report_time(130) { Console.print("{expired.process} was dropped") }
+  if coordinator.advance() is :published(version) { Console.print("published version {version}") }
+}
+```
+
+| Call | What it does |
+|-|-|
+| `report_time(time)` | Gives the time. It drops each process whose deadline is at or before it, as if that had left, and returns their names and tokens, by deadline and then by the bytes of the name. An earlier time does nothing. |
+| `time()` | Returns the latest time that you gave. It starts at 0. |
+| `join_with_lease(process, length)` | Like `join`, and also returns the `deadline`, which is the time plus the length. The length has to be at least 1. |
+| `renew(process, token, version)` | Reports a version, and returns the `deadline` and the latest `version`. Only a renewal with the latest version moves the deadline, to the time plus the length. `report_version` never moves it. |
+| `deadline_of(process)` | Returns none if the name has no lease, or isn't joined. |
+| `longest_wait()` | Returns `:nobody_lags`, `:lagging_without_lease`, or `:over_by(time)` with the latest deadline of those that lag. |
+
+A join or a renewal is refused if its new deadline wouldn't fit in an Int. A refused call changes
+nothing.
+
 ## What your program has to do
 
 - Have every process `join` before it touches the data, and follow its duties in each transaction.
 - Have each run of a process keep the token that it joined with, and send it with each version
-  report and with its leave. A name can be used again once it has left. Don't look up a message's
-  token by its name, or a late message would pass for the next run's.
-- Report a version only after that process has finished all its transactions and jobs under earlier
-  ones. Give a job only to a process that runs `job.version`.
-- Call `leave` only for a process that can't write any more, such as one whose lease has run out.
-  Until then, a silent process holds the change up. To evict one that `lagging` names, get its
-  token from `token_of` as you decide to, and leave with that.
+  report, renewal and leave. A name can be used again once it has left or been dropped. Don't look
+  up a message's token by its name, or a late message would pass for the next run's.
+- Report or renew with a version only after that process has finished all its transactions and jobs
+  under earlier ones. Give a job only to a process that runs `job.version`.
+- Stop each leased process by the last deadline that it has heard of. By then its transactions and
+  its jobs have to be over, and no write can still be on its way. Stop it early, by a margin that
+  covers how far its clock may differ from the one that you give the time from. The coordinator
+  can't stop a process, and one that writes after it's dropped can leave an index missing rows.
+- Never give a time that hasn't come. That drops processes which are still writing, and the time
+  can't be put back. Giving it late is safe, but give it before each join and renewal, since a
+  deadline counts from the last time that you gave.
+- Call `leave` only for a process that can't write any more, even if it has a lease. To evict one
+  that `lagging` names, get its token from `token_of` as you decide to, and leave with that.
 - Backfill each row in a transaction with that row, so that a newer write isn't overwritten.
 - Keep one coordinator. To survive a restart, save `json.encode(coordinator)` after each call that
-  changes it, before any process hears the answer. Restore only the latest save, since an older one
-  would give a version number a second meaning, or give a token out again, and that isn't noticed.
+  changes it, before any process hears the answer. That includes each renewal, though one save can
+  cover many calls if you hold their answers back. Restore only the latest save, since an older one
+  would give a version number a second meaning, give a token out again, or drop a process before the
+  deadline that it was told, and that isn't noticed.
 - After you restore a save from a build that had no tokens, tell each process in it the token that
   `token_of` gives for it.
 
-`Joined`, `Token`, `Duties`, `Job`, `KeyRange` and `Change` have JSON too. A token is a whole number
-there, and `Int(token)` and `Token(n)` convert one.
+`Joined`, `JoinedWithLease`, `Renewed`, `Token`, `Duties`, `Job`, `KeyRange` and `Change` have JSON
+too. A token is a whole number there, and `Int(token)` and `Token(n)` convert one.
 
 ## What's proved
 
 These hold for any order of calls. They're about what the coordinator says, and take your reports at
-their word.
+their word. A process that's dropped counts as having left.
 
 - A process counts as running the version that it joined at or last reported, until it leaves.
   Processes are never more than one version apart, and `lagging` names just those that are behind.
-- A process holds the token that `join` gave it until it leaves, and no later join is given that
-  token. A leave or a version report with any other token changes nothing. So once a run has left,
-  its messages never change anything, however late or often they come.
+- A process holds the token that it joined with until it leaves, and no later join is given that
+  token. A leave, a version report or a renewal with any other token changes nothing. So once a run
+  has left, its messages never change anything, however late or often they come.
+- Unless it leaves, a process is waited for until the time that you give has reached every deadline
+  that it was told. Time never drops one that has no lease.
+- While a leased process lags, less than its lease's length has passed, by the times that you give,
+  since the latest version was published.
+- Joins, renewals and the time are accepted, and set deadlines, just as the table of lease calls
+  says. `report_time` drops just those that are due, returns them in order, and publishes nothing.
+- `longest_wait` gives the answer that the table says. Once you've given the time that it named,
+  nobody lags behind the version that was the latest when you asked.
 - An element moves at most one stage in each version. Duties name the version that they're for, and
   don't change while a process runs it.
 - Whatever one process is told to read, all are told to write. Whatever one is told to write, all
@@ -145,31 +209,45 @@ their word.
 The proofs stop in three places. They don't say that a change is ever accepted, or that a job ever
 opens. They take what a process does in each stage from the table in stages.stet. And those about
 earlier calls follow one coordinator, and not through a save and a restore. The ones about reusing
-a token start from any coordinator, even a restored one, and the rest from `Coordinator.new`.
+a token and about leases start from any coordinator, even a restored one, and the rest from
+`Coordinator.new`.
 
 ## What's checked at run time
 
 - A restored coordinator has to have every field that all builds have saved, and its stages,
-  processes, tokens, dependencies and progress have to fit together. That can't tell the real save
-  from an older one, or from one that has lost a process along with its token, or the keys of a job
-  that has opened. One that has lost both `tokens` and `next_token`, as it does if an earlier build
-  saves it again, is taken for that build's, and its tokens start over.
+  processes, tokens, leases, dependencies and progress have to fit together. It's refused if it has
+  lost the time, or all or part of one process's lease, or has a lease that belongs to no process,
+  is already over, or has more left than its length. This damage goes unnoticed:
+  - An older save in place of the latest.
+  - The loss of a process that has no lease along with its token, or of the keys of a job that has
+    opened.
+  - A time, a deadline or a length that has changed to another that still fits, or a lease that has
+    moved to another process. A process may then be dropped before the deadline that it was told.
+  - The loss of a lease if `lease_count` is lowered to match. Its process then has no lease.
+  - The loss of all three of `time`, `leases` and `lease_count`, which happens if a build from
+    before leases saves it again. It's taken for that build's, and restores at time 0 with no
+    leases. Its processes can't renew, and each is waited for until it reports or leaves.
+  - The loss of those three and of both `tokens` and `next_token`. It's taken for the save of a
+    build from before tokens, and its tokens start over too.
 - `plan` panics if the graph library fails to order a change that it found no cycle in, and
-  `advance` and `join` panic if version numbers or tokens run out.
+  `advance` and the joins panic if version numbers or tokens run out.
 
 ## What's only tested
 
 - That fair changes are accepted and do finish, that cycles are refused, and that each job opens as
   soon as it can. These are compared with a slow model.
 - That the data stays right. A small store with a field and an index is run by processes at mixed
-  versions, through adds, drops, rollbacks, restarts and late messages.
+  versions, through adds, drops, rollbacks, restarts, crashes, lost renewals and late messages.
 - The table of stages, which is tested in full, and the wording of refusals.
 - That the steps that `plan` returns are the ones that the change then takes.
-- JSON: that a coordinator is restored as it was saved, even by the first release, and gives no
-  token from before the save again. Also that a save or a message with a misnamed field is refused,
-  that a range which has lost a field never counts as more work done, and that a damaged save is
-  refused or can be finished.
+- JSON: that a coordinator is restored as it was saved, even by the first release, keeps the time
+  and every deadline, and gives no token from before the save again. Also that a save or a message
+  with a misnamed field is refused, that a range which has lost a field never counts as more work
+  done, and that a damaged save is refused or can be finished.
 - Size. test/large.stet adds and drops 100,000 elements, with 100,000 processes and as many ranges,
   in about two seconds. Two things take time with the square of their size: a chain of elements
   that each depend on the next (6 s for 8,000), and ranges that are reported in a random order
   (100 s for a million, against 0.2 s from a thousand workers that each go in order).
+  test/renewals.stet makes a million renewals among 100,000 leased processes, each after giving the
+  time, in about a second. `longest_wait` looks at each process that lags, and a save writes them
+  all.

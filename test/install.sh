@@ -1,5 +1,5 @@
 #!/bin/sh
-# Adds the package to an empty project, and there reads a report and runs the README's example.
+# Adds the package to an empty project, and there reads a report and runs the README's examples.
 # `stet add` checks the package without its own callers, so it can refuse code that `stet prove`
 # accepts here.
 set -eu
@@ -32,7 +32,12 @@ diff - printed <<'END'
 "keys": must have an end, which is null if it's open
 END
 
-sed -n '/^```stet$/,/^```$/{/^```/!p;}' "$package/README.md" > example
+# Prints the example that's under this heading.
+example_under() {
+  sed -n "/^## $1\$/,/^## /p" "$package/README.md" | sed -n '/^```stet$/,/^```$/{/^```/!p;}'
+}
+
+example_under "Getting started" > example
 
 cp example src/main.stet
 stet run src/main.stet > printed
@@ -44,3 +49,12 @@ sed -e 's/add: \[/add: [Element { name: "by_age" }, /' \
 grep -q by_age src/main.stet
 stet run src/main.stet > printed
 echo "version 7 reads email" | diff - printed
+
+example_under Leases > src/main.stet
+stet run src/main.stet > printed
+diff - printed <<'END'
+web-1 may run until 140
+the wait is over by 130
+web-2 was dropped
+published version 3
+END
