@@ -1,7 +1,12 @@
 # Notes
 
 ## Open questions about the spec
-None.
+- Is it right that a shorter length waits for the deadline that a process already has? The ticket
+  for changing a length says that the deadline becomes the time plus the new length. But a process
+  that was told 300, and asks for 30 at time 10, would then be dropped at 40. If the answer is lost,
+  it writes until 300. That breaks rule 13, so in just that case the deadline stays, as the rules
+  for renewals below say. A crash can then hold a change up until the long deadline. To end a long
+  lease sooner, a process still has to leave and join again.
 
 ## Rules that must always hold
 A process that's dropped because its lease ran out counts as having left.
@@ -22,6 +27,8 @@ A process that's dropped because its lease ran out counts as having left.
 13. Unless it leaves, a process is waited for until every deadline that it was ever told has come,
     even across a save and a restore.
 14. A leased process never lags behind a version for longer than its lease's length.
+15. A refused renewal changes nothing: not the length, the deadline or the process's version.
+16. A renewal that leaves a process lagging never gets it more time, whatever length it asks for.
 
 ## Other rules
 - Only one change runs at a time. It's over when every process runs its last version, and `advance`
@@ -34,8 +41,13 @@ A process that's dropped because its lease ran out counts as having left.
   join would be given one that's in use.
 - The processes in a save from before tokens get the same tokens each time that it's restored.
 - A process may repeat its version, but a report of an earlier one is refused.
-- A run keeps the lease's length that it joined with, and one that joined without a lease can't
-  take one later. It has to leave and join again.
+- A run that joined without a lease can't take one later. It has to leave and join again.
+- A renewal with the latest version may give a new length, which later renewals use too. With the
+  version before, the length is forgotten. One below 1 is refused with either version.
+- If the time plus a shorter length is before the deadline, the renewal is accepted, but the
+  deadline and the lease's length stay (rules 13 and 14). The shorter length is remembered, in a
+  save too, and takes over at the first renewal where it reaches the deadline. Giving another length
+  replaces it.
 - A join or a renewal is refused if its new deadline would be past the largest Int. Such a renewal
   doesn't count as a report either. One with the version before sets no new deadline, so it's never
   refused for that.
