@@ -223,13 +223,14 @@ fn Fleet.check_report(self, process: Str, token: Token, version: Int) fails Proc
 
 // Returns the process's deadline. Only the latest version moves it, so that a process that's alive
 // but stuck runs out too.
-pub fn Fleet.renew(edit self, process: Str, token: Token, version: Int) -> Time
+pub fn Fleet.renew(edit self, process: Str, token: Token, version: Int, length: Int?) -> Time
     fails ProcessError | LeaseError {
   @check_report(process, token, version)
   lease = @lease_of(process) else fail LeaseError.no_lease(process)
+  if length is some(asked) { leases.check_length(asked) }
   if version < @latest { return lease.deadline }
 
-  renewed = @leases.offer(lease.length)
+  renewed = @leases.offer_after(lease, length else lease.length.next())
   @report(process, token, version)
   @leases.grant(process, renewed)
   renewed.deadline

@@ -6,10 +6,35 @@ import sorted { SortedMap }
 // A whole number, in the caller's own unit.
 pub type Time = Int where it >= 0
 
-pub data Lease is Json { length: Int, deadline: Time }
+pub data Lease is Json { length: Length, deadline: Time }
+
+pub type Length = steady(Int) | shortening(Shortening)
+
+// A steady length is a plain number, as earlier builds saved it. No field is optional, so a save
+// that has lost one is refused.
+pub Length is Json { tag = :untagged }
+
+// A renewal has asked for `next`, which doesn't yet reach the deadline that `current` set.
+pub data Shortening { current: Int, next: Int } where 1 <= next < current
+
+// Returns the length that set the deadline.
+pub fn Length.current(self) -> Int {
+  match self {
+    :steady(length) => length
+    :shortening(lengths) => lengths.current
+  }
+}
+
+// Returns the length for a renewal that gives none.
+pub fn Length.next(self) -> Int {
+  match self {
+    :steady(length) => length
+    :shortening(lengths) => lengths.next
+  }
+}
 
 // Whether the lease isn't over yet, and has no more left than its length.
-pub fn Lease.is_running_at(self, time: Time) -> Bool { 0 < @deadline - time <= @length }
+pub fn Lease.is_running_at(self, time: Time) -> Bool { 0 < @deadline - time <= @length.current() }
 
 pub type LeaseError = too_short(Int) | too_long(Int) | no_lease(Text)
 
@@ -49,10 +74,25 @@ pub fn Leases.of(time: Time, held: Map<Text, Lease>) -> Leases? {
   leases
 }
 
+pub fn check_length(length: Int) fails LeaseError {
+  if length < 1 { fail :too_short(length) }
+}
+
 // Returns a lease that begins now, and which nobody holds yet.
 pub fn Leases.offer(self, length: Int) -> Lease fails LeaseError {
-  if length < 1 { fail :too_short(length) }
-  Lease { length, deadline: @time.checked_add(length) else fail :too_long(length) }
+  check_length(length)
+  Lease { length: :steady(length), deadline: @time.checked_add(length) else fail :too_long(length) }
+}
+
+// Returns the lease that would follow this one. It never ends sooner, since a process that misses
+// the answer works on until the deadline that it was told before.
+pub fn Leases.offer_after(self, lease: Lease, length: Int) -> Lease fails LeaseError {
+  proved require lease.is_running_at(@time)
+
+  offered = @offer(length)
+  if offered.deadline >= lease.deadline { return offered }
+  lengths = Shortening { current: lease.length.current(), next: length }
+  Lease { length: :shortening(lengths), deadline: lease.deadline }
 }
 
 // Gives the process this lease, in place of any that it had.

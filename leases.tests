@@ -12,7 +12,7 @@ fn Leases.end_due(edit self, time: Int) -> List<Text> {
 test "a lease ends its length from now, if that time can be held" {
   leases = Leases.new(10)
   longest = Int.max_value() - 10
-  expect leases.offer(1) == Lease { length: 1, deadline: 11 }
+  expect leases.offer(1) == Lease { length: :steady(1), deadline: 11 }
   expect leases.offer(longest).deadline == Int.max_value()
   expect leases.offer(longest + 1) fails :too_long(_)
   expect leases.offer(each(0, -1, Int.min_value())) fails :too_short(_)

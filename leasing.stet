@@ -28,6 +28,7 @@ pub fn Coordinator.join_with_lease(edit self, process: Str, length: Int) -> Join
     result.deadline == @time() + length
       and @deadline_of(process) == result.deadline
       and @length_of(process) == length
+      and @next_length_of(process) == length
   }
 
   claim if succeeds {
@@ -40,30 +41,47 @@ pub fn Coordinator.join_with_lease(edit self, process: Str, length: Int) -> Join
   JoinedWithLease { token, duties: @duties(@version()), deadline }
 }
 
-// Reports a version, as `report_version` does. If it's the latest, the lease starts again from now.
-pub fn Coordinator.renew(edit self, process: Str, token: Token, version: Int) -> Renewed
-    fails ProcessError | LeaseError {
+// Reports a version, as `report_version` does. If it's the latest, the lease starts again from now,
+// with this length or else the last one that it was given. But a deadline never moves back, so a
+// shorter length only takes over at the first renewal where it reaches the deadline.
+pub fn Coordinator.renew(
+  edit self,
+  process: Str,
+  token: Token,
+  version: Int,
+  length: Int? = none,
+) -> Renewed fails ProcessError | LeaseError {
+  spec wanted = length else (old self).next_length_of(process)
+
   claim succeeds
     == ((old self).token_of(process) == token
       and (old self).version_of(process) is some(was)
       and was <= version <= @version()
-      and (old self).length_of(process) is some(length)
-      and (version < @version() or @time() + length <= Int.max_value()))
+      and (old self).deadline_of(process) is not none
+      and wanted is some(next)
+      and next >= 1
+      and (version < @version() or @time() + next <= Int.max_value()))
   claim if succeeds { @version_of(process) == version } else { identical(self, old self) }
   claim if succeeds {
     result.version == @version() and @deadline_of(process) == result.deadline
   }
 
   claim if succeeds and version == @version() {
-    @length_of(process) is some(length) and result.deadline == @time() + length
+    wanted is some(next)
+      and (old self).deadline_of(process) is some(told)
+      and result.deadline == max(told, @time() + next)
+      and @next_length_of(process) == next
+      and @length_of(process)
+        == (if @time() + next < told { (old self).length_of(process) } else { wanted })
   } else {
-    @deadline_of(process) == (old self).deadline_of(process)
+    @fleet.lease_of(process) == (old @fleet).lease_of(process)
   }
 
-  claim @length_of(process) == (old self).length_of(process)
+  // A process that's stuck can't get more time.
+  claim if @lags(process) { @deadline_of(process) == (old self).deadline_of(process) }
   claim moves_only(process, old self, self)
 
-  deadline = @fleet.renew(process, token, version)
+  deadline = @fleet.renew(process, token, version, length)
   Renewed { deadline, version: @version() }
 }
 
@@ -128,7 +146,12 @@ pub fn Coordinator.longest_wait(self) -> Wait {
 }
 
 internal spec fn Coordinator.length_of(self, process: Str) -> Int? {
-  @fleet.lease_of(process)?.length
+  (try @fleet.lease_of(process)).length.current()
+}
+
+// The length for a renewal that gives none.
+internal spec fn Coordinator.next_length_of(self, process: Str) -> Int? {
+  (try @fleet.lease_of(process)).length.next()
 }
 
 spec fn Coordinator.lags(self, process: Str) -> Bool {

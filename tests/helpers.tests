@@ -1,5 +1,6 @@
 // Two small schemas, changes to them, and ways to get partway through one.
 
+import json
 import staged { Change, Coordinator, Element, Job, KeyRange, Task, Token }
 
 pub const schema: List<Element> = [
@@ -51,6 +52,10 @@ pub fn finish_jobs(edit coordinator: Coordinator) {
 
 pub fn job_for(coordinator: Coordinator, task: Task, element: Str) -> Job {
   Job { task, element, version: coordinator.version() }
+}
+
+pub fn restored(coordinator: Coordinator) -> Coordinator {
+  json.decode<Coordinator>(json.encode(coordinator))
 }
 
 // The schema is email, and this change adds an index on it.

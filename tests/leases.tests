@@ -5,7 +5,7 @@ import staged {
   Change, Coordinator, Expired, Job, JoinedWithLease, KeyRange, LeaseError, ProcessError, Renewed,
   Token,
 }
-import ./helpers { add_index, with_email }
+import ./helpers { add_index, restored, with_email }
 
 test "a process is dropped at its deadline, even with no change in progress" {
   var coordinator = with_email()
@@ -221,10 +221,6 @@ test "work that a dropped process reported still counts" {
   }
 
   expect coordinator.join("w") succeeds
-}
-
-fn restored(coordinator: Coordinator) -> Coordinator {
-  json.decode<Coordinator>(json.encode(coordinator))
 }
 
 test "a lease is renewed and runs out after a restore" {

@@ -2,7 +2,7 @@
 
 import json { Json }
 import random
-import staged { Change, Coordinator, Job, KeyRange }
+import staged { Change, Coordinator, Job, KeyRange, Token }
 import ./helpers { add_email, after_steps, catch_up, drop_fax, replace_fax }
 
 // The first release wrote this, in the middle of a backfill. Later ones have to go on reading it.
@@ -192,6 +192,29 @@ test "a save is refused if a lease is over, or has more left than its length" {
   )
 
   expect_refused(json.decode<Coordinator>(with_a_lease), "fleet {path}", value)
+}
+
+// Ann has asked for a length of 5, which won't reach her deadline until time 125.
+const with_a_shortening = with_a_lease.replace(`"length":30`, `"length":{"current":30,"next":5}`)
+
+test "a lease that the last build saved can be shortened, and a save then keeps both lengths" {
+  var coordinator = json.decode<Coordinator>(with_a_lease)
+  expect coordinator.renew("ann", Token(1), 4, length: 5).deadline == 130
+  expect json.encode(coordinator) == with_a_shortening
+  expect json.encode(json.decode<Coordinator>(with_a_shortening)) == with_a_shortening
+}
+
+test "a save is refused if it has lost either of a lease's two lengths, or they don't fit" {
+  (field, value) = each(
+    ("current", none),
+    ("current", some("9")),
+    ("next", none),
+    ("next", some("0")),
+    ("next", some("30")),
+  )
+
+  coordinator = json.decode<Coordinator>(with_a_shortening)
+  expect_refused(coordinator, "fleet leases ann length {field}", value)
 }
 
 test "a save is refused if a lease belongs to no process, or its time is before 0" {
