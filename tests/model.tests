@@ -19,7 +19,8 @@ const public = 4
 // The key space has two halves.
 const halves: List<KeyRange> = [KeyRange { start: [], end: ['m'] }, KeyRange { start: ['m'] }]
 
-// A run's lease is never removed, and counts for as long as that run is joined.
+// A run's lease is never removed, and counts for as long as that run is joined. Its length is the
+// last that it was given.
 data Lease { length: Int, deadline: Int }
 
 data Model {
@@ -106,11 +107,16 @@ fn Model.can_report(self, process: Text, token: Token, version: Int) -> Bool {
     and was <= version <= @version
 }
 
-fn Model.renew(edit self, process: Text, token: Token, version: Int) -> Renewed? {
+fn Model.renew(edit self, process: Text, token: Token, version: Int, length: Int?) -> Renewed? {
   if not @can_report(process, token, version) or not @leases.has(token) { return none }
+  if length is some(asked) and asked < 1 { return none }
   if version == @version {
-    if not @can_lease(@leases[token].length) { return none }
-    @leases[token].deadline = @time + @leases[token].length
+    wanted = length else @leases[token].length
+    if not @can_lease(wanted) { return none }
+    @leases[token] = Lease {
+      length: wanted,
+      deadline: max(@leases[token].deadline, @time + wanted),
+    }
   }
 
   @processes[process] = version
@@ -234,6 +240,12 @@ fn some_names(edit rng: random.Rng, one_in: Int) -> List<Text> {
   names.filter(_ => rng.below(one_in) == 0)
 }
 
+fn some_length(edit rng: random.Rng, time: Int) -> Int {
+  // The longest lease can't be renewed at that length once the time has moved.
+  longest = Int.max_value() - time
+  [-1, 0, 1, 2, 3, 5, 8, 13, longest, Int.max_value()][rng.below(10)]
+}
+
 // Asks about a version and a job, which may well be wrong, and compares the answers.
 fn ask_both(real: Coordinator, model: Model, version: Int, job: Job, is_open: Bool) {
   if model.duties(version) is some(duties) {
@@ -315,9 +327,7 @@ fn call_both(edit real: Coordinator, edit model: Model, edit rng: random.Rng) {
     76 => real = json.decode<Coordinator>(json.encode(real))
     77 => expect (real.roll_back() succeeds) == model.roll_back()
     100..=107 => {
-      // The longest lease can't be renewed once the time has moved.
-      longest = Int.max_value() - model.time
-      length = [-1, 0, 1, 2, 3, 5, 8, 13, longest, Int.max_value()][rng.below(10)]
+      length = some_length(edit rng, model.time)
       if model.processes.has(process) or not model.can_lease(length) {
         expect not (real.join_with_lease(process, length) succeeds)
       } else {
@@ -330,10 +340,13 @@ fn call_both(edit real: Coordinator, edit model: Model, edit rng: random.Rng) {
         model.leases[joined.token] = Lease { length, deadline: model.time + length }
       }
     }
-    108..=117 => if model.renew(process, token, version) is some(renewed) {
-      expect real.renew(process, token, version) == renewed
-    } else {
-      expect not (real.renew(process, token, version) succeeds)
+    108..=117 => {
+      length: Int? = if rng.below(2) == 0 { some_length(edit rng, model.time) } else { none }
+      if model.renew(process, token, version, length) is some(renewed) {
+        expect real.renew(process, token, version, length) == renewed
+      } else {
+        expect not (real.renew(process, token, version, length) succeeds)
+      }
     }
     118..=124 => {
       time = model.time + [-2, 0, 1, 1, 1, 2, 6][rng.below(7)]

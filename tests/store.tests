@@ -74,7 +74,8 @@ fn World.act(edit self, edit rng: random.Rng, quietness: Int) {
       job: none,
     }
     37..=44 if process.deadline is not none => {
-      renewed = @coordinator.renew(name, process.token, process.duties.version)
+      length: Int? = if rng.below(3) == 0 { 1 + rng.below(20) } else { none }
+      renewed = @coordinator.renew(name, process.token, process.duties.version, length)
       if rng.below(4) > 0 { process.deadline = renewed.deadline }  // The answer may be lost.
     }
     37..=51 => @coordinator.report_version(name, process.token, process.duties.version)
@@ -133,10 +134,11 @@ fn World.pass_time(edit self, edit rng: random.Rng) {
 // A run that was evicted may still hear of new versions, and report them.
 fn World.deliver_late_message(edit self, edit rng: random.Rng) {
   (name, token) = rng.choice(@ended) else return
-  match rng.below(3) {
+  match rng.below(4) {
     0 => @coordinator.leave(name, token)
     1 => @coordinator.report_version(name, token, @coordinator.version())
-    else => _ = @coordinator.renew(name, token, @coordinator.version())
+    2 => _ = @coordinator.renew(name, token, @coordinator.version())
+    else => _ = @coordinator.renew(name, token, @coordinator.version(), length: 1)
   } catch ProcessError.wrong_token(_) | ProcessError.not_joined(_) {}
 }
 
