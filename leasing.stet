@@ -145,7 +145,7 @@ pub fn Coordinator.longest_wait(self) -> Wait {
   :over_by(last)
 }
 
-internal spec fn Coordinator.length_of(self, process: Str) -> Int? {
+internal fn Coordinator.length_of(self, process: Str) -> Int? {
   (try @fleet.lease_of(process)).length.current()
 }
 

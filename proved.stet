@@ -120,7 +120,7 @@ pub type Call =
   | roll_back
   | join(Text)
   | join_with_lease(Text, Int)
-  | renew(Text, Token, Int)
+  | renew(Text, Token, Int, Int?)
   | report_time(Int)
   | leave(Text, Token)
   | report_version(Text, Token, Int)
@@ -136,7 +136,8 @@ inline fn make(edit coordinator: Coordinator, call: Call) -> Bool {
     :roll_back => coordinator.roll_back()
     :join(process) => _ = coordinator.join(process)
     :join_with_lease(process, length) => _ = coordinator.join_with_lease(process, length)
-    :renew(process, token, version) => _ = coordinator.renew(process, token, version)
+    :renew(process, token, version, length) =>
+      _ = coordinator.renew(process, token, version, length)
     :report_time(time) => _ = coordinator.report_time(time)
     :leave(process, token) => coordinator.leave(process, token)
     :report_version(process, token, version) => coordinator.report_version(process, token, version)
@@ -170,7 +171,7 @@ pub fn no_process_is_left_behind(schema: [Element], calls: [Call], process: Text
           running = coordinator.version()
           held = coordinator.token_of(process)
         }
-        :report_version(name, token, version) | :renew(name, token, version)
+        :report_version(name, token, version) | :renew(name, token, version, _)
           if name == process and held == token => running = version
         :report_time(time) if deadline is some(due) and due <= time => {
           running = none
@@ -223,6 +224,7 @@ pub fn an_ended_run_changes_nothing(
   process: Text,
   calls: [Call],
   version: Int,
+  length: Int?,
   time: Int,
 ) -> Bool {
   claim result
@@ -243,7 +245,7 @@ pub fn an_ended_run_changes_nothing(
   before = copy coordinator
   _ = make(edit coordinator, :leave(process, token))
   not make(edit coordinator, :report_version(process, token, version))
-    and not make(edit coordinator, :renew(process, token, version))
+    and not make(edit coordinator, :renew(process, token, version, length))
     and coordinator == before
 }
 
@@ -275,8 +277,8 @@ pub fn no_process_is_dropped_early(
   coordinator.token_of(process) == token and coordinator.version() <= running + 1
 }
 
-// For as long as a leased run lags, less than its lease's length has passed since the latest
-// version was published.
+// For as long as a leased run lags, the time since the latest version was published is less than
+// the length that its lease had then, whatever it has asked for since.
 pub fn no_lease_lags_for_its_whole_length(
   take coordinator: Coordinator,
   process: Text,
@@ -286,17 +288,24 @@ pub fn no_lease_lags_for_its_whole_length(
   claim if succeeds { result }
 
   token = coordinator.join_with_lease(process, length).token
-  var published_at = coordinator.time()
+  var published_at = coordinator.time(), allowed = length
   for call in calls {
-    invariant coordinator.token_of(process) == token and coordinator.length_of(process) == length
+    invariant coordinator.token_of(process) == token
+      and coordinator.deadline_of(process) is not none
     invariant coordinator.version_of(process) == coordinator.version()
-      or (coordinator.deadline_of(process) is some(deadline) and deadline - published_at <= length)
+      or (coordinator.length_of(process) == allowed
+        and coordinator.deadline_of(process) is some(deadline)
+        and deadline - published_at <= allowed)
 
     version = coordinator.version()
     _ = make(edit coordinator, call)
     if coordinator.token_of(process) != token { return true }
-    if coordinator.version() != version { published_at = coordinator.time() }
-    if coordinator.lagging().has(process) and coordinator.time() - published_at >= length {
+    if coordinator.version() != version {
+      published_at = coordinator.time()
+      allowed = coordinator.length_of(process) else return false
+    }
+
+    if coordinator.lagging().has(process) and coordinator.time() - published_at >= allowed {
       return false
     }
   }
