@@ -10,6 +10,13 @@ const renewal_count = 1_000_000
 const length = process_count + 1
 
 fn main() {
+  Console.print("with one length")
+  run(changes_lengths: false)
+  Console.print("with a new length in each renewal")
+  run(changes_lengths: true)
+}
+
+fn run(changes_lengths: Bool) {
   var coordinator = Coordinator.new([])
   names = List.filled_by(process_count, n => "process {n}")
   tokens = names.map(name => coordinator.join_with_lease(name, length).token)
@@ -19,8 +26,9 @@ fn main() {
   for time in 0..renewal_count {
     if not coordinator.report_time(time).is_empty() { panic("no lease should have run out") }
     n = time % process_count
-    renewed = coordinator.renew(names[n], tokens[n], coordinator.version())
-    if renewed.deadline != time + length { panic("a deadline didn't move") }
+    (asked, deadline) = renewal_at(time, changes_lengths)
+    renewed = coordinator.renew(names[n], tokens[n], coordinator.version(), length: asked)
+    if renewed.deadline != deadline { panic("a renewal was told the wrong deadline") }
     if n == process_count - 1 { _ = coordinator.advance() }
   }
 
@@ -38,4 +46,13 @@ fn main() {
   }
 
   Console.print("restoring and running out: {Clock.monotonic() - start - took}")
+}
+
+// Returns the length to ask for, and the deadline to expect. Long and short rounds take turns, and
+// a short length doesn't reach the deadline from the round before.
+fn renewal_at(time: Int, changes_lengths: Bool) -> (Int?, Int) {
+  if not changes_lengths { return (none, time + length) }
+  long = 3 * length
+  if time / process_count % 2 == 0 { return (long, time + long) }
+  (length, time - process_count + long)
 }
