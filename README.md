@@ -124,12 +124,44 @@ fn main() {
 | `report_time(time)` | Gives the time. It drops each process whose deadline is at or before it, as if that had left, and returns their names and tokens, by deadline and then by the bytes of the name. An earlier time does nothing. |
 | `time()` | Returns the latest time that you gave. It starts at 0. |
 | `join_with_lease(process, length)` | Like `join`, and also returns the `deadline`, which is the time plus the length. The length has to be at least 1. |
-| `renew(process, token, version)` | Reports a version, and returns the `deadline` and the latest `version`. Only a renewal with the latest version moves the deadline, to the time plus the length. `report_version` never moves it. |
+| `renew(process, token, version)` | Reports a version, and returns the `deadline` and the latest `version`. Only a renewal with the latest version moves the deadline, to the time plus the length, and never back. `report_version` never moves it. |
+| `renew(process, token, version, length)` | Also [changes the length](#changing-a-length), if the version is the latest. With either version, the length has to be at least 1. |
 | `deadline_of(process)` | Returns none if the name has no lease, or isn't joined. |
 | `longest_wait()` | Returns `:nobody_lags`, `:lagging_without_lease`, or `:over_by(time)` with the latest deadline of those that lag. |
 
 A join or a renewal is refused if its new deadline wouldn't fit in an Int. A refused call changes
 nothing.
+
+## Changing a length
+
+Give `renew` a length along with the latest version. Later renewals that give none use it too, and
+the process keeps its token. With the version before, the length is forgotten, so ask again once the
+process has caught up.
+
+```stet
+import local/staged { Coordinator, Element }
+
+fn main() {
+  var coordinator = Coordinator.new([Element { name: "email" }])
+  token = coordinator.join_with_lease("web-1", 30).token
+  longer = coordinator.renew("web-1", token, 1, length: 300)  // The deadline is 300.
+
+  _ = coordinator.report_time(10)
+  shorter = coordinator.renew("web-1", token, 1, length: 30)  // It's still 300, and not 40.
+
+  _ = coordinator.report_time(290)
+  later = coordinator.renew("web-1", token, 1)  // It's 320, since the length of 30 has taken over.
+  Console.print("deadlines {longer.deadline}, {shorter.deadline} and {later.deadline}")
+}
+```
+
+**A deadline never moves back,** because a process that missed the answer would write on after it
+was dropped. If the time plus a shorter length is before the deadline, the lease keeps that deadline
+and its old length for now. The shorter length takes over at the first renewal where it reaches the
+deadline, unless you've given another by then. So shorten leases one long length ahead of a change,
+and have each process time its renewals by the deadline that it's told.
+
+A build from before lengths could change refuses a save in which a shorter length is still waiting.
 
 ## What your program has to do
 
@@ -173,9 +205,11 @@ their word. A process that's dropped counts as having left.
 - Unless it leaves, a process is waited for until the time that you give has reached every deadline
   that it was told. Time never drops one that has no lease.
 - While a leased process lags, less than its lease's length has passed, by the times that you give,
-  since the latest version was published.
-- Joins, renewals and the time are accepted, and set deadlines, just as the table of lease calls
-  says. `report_time` drops just those that are due, returns them in order, and publishes nothing.
+  since the latest version was published. That's the length that it had then, and not a shorter one
+  that had yet to take over. A renewal that leaves it lagging never moves its deadline.
+- Joins, renewals and the time are accepted, and set deadlines and lengths, just as the table of
+  lease calls and "Changing a length" say. A refused join or renewal changes nothing. `report_time`
+  drops just those that are due, returns them in order, and publishes nothing.
 - `longest_wait` gives the answer that the table says. Once you've given the time that it named,
   nobody lags behind the version that was the latest when you asked.
 - An element moves at most one stage in each version. Duties name the version that they're for, and
@@ -241,13 +275,13 @@ a token and about leases start from any coordinator, even a restored one, and th
 - The table of stages, which is tested in full, and the wording of refusals.
 - That the steps that `plan` returns are the ones that the change then takes.
 - JSON: that a coordinator is restored as it was saved, even by the first release, keeps the time
-  and every deadline, and gives no token from before the save again. Also that a save or a message
-  with a misnamed field is refused, that a range which has lost a field never counts as more work
-  done, and that a damaged save is refused or can be finished.
+  and every deadline and length, and gives no token from before the save again. Also that a save or
+  a message with a misnamed field is refused, that a range which has lost a field never counts as
+  more work done, and that a damaged save is refused or can be finished.
 - Size. test/large.stet adds and drops 100,000 elements, with 100,000 processes and as many ranges,
   in about two seconds. Two things take time with the square of their size: a chain of elements
   that each depend on the next (6 s for 8,000), and ranges that are reported in a random order
   (100 s for a million, against 0.2 s from a thousand workers that each go in order).
   test/renewals.stet makes a million renewals among 100,000 leased processes, each after giving the
-  time, in about a second. `longest_wait` looks at each process that lags, and a save writes them
-  all.
+  time, in under a second, whether or not they change the length. `longest_wait` looks at each
+  process that lags, and a save writes them all.

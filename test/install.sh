@@ -58,3 +58,7 @@ the wait is over by 130
 web-2 was dropped
 published version 3
 END
+
+example_under "Changing a length" > src/main.stet
+stet run src/main.stet > printed
+echo "deadlines 300, 300 and 320" | diff - printed
