@@ -194,24 +194,29 @@ too. A token is a whole number there, and `Int(token)` and `Token(n)` convert on
 
 ## What's proved
 
-These hold for any order of calls. They're about what the coordinator says, and take your reports at
-their word. A process that's dropped counts as having left.
+These hold for any order of calls on one coordinator. They're about what it says, and take your
+reports at their word. A process that's dropped counts as having left.
+
+**Processes and leases**
 
 - A process counts as running the version that it joined at or last reported, until it leaves.
   Processes are never more than one version apart, and `lagging` names just those that are behind.
 - A process holds the token that it joined with until it leaves, and no later join is given that
-  token. A leave, a version report or a renewal with any other token changes nothing. So once a run
-  has left, its messages never change anything, however late or often they come.
+  token. A leave, a version report or a renewal with any other token changes nothing, however late
+  or often it comes. A join has no token, so one that's repeated after a leave starts a new run.
 - Unless it leaves, a process is waited for until the time that you give has reached every deadline
   that it was told. Time never drops one that has no lease.
-- While a leased process lags, less than its lease's length has passed, by the times that you give,
-  since the latest version was published. That's the length that it had then, and not a shorter one
-  that had yet to take over. A renewal that leaves it lagging never moves its deadline.
-- Joins, renewals and the time are accepted, and set deadlines and lengths, just as the table of
-  lease calls and "Changing a length" say. A refused join or renewal changes nothing. `report_time`
-  drops just those that are due, returns them in order, and publishes nothing.
-- `longest_wait` gives the answer that the table says. Once you've given the time that it named,
-  nobody lags behind the version that was the latest when you asked.
+- Once a version is published, a leased process catches up or is dropped within its lease's length,
+  by the times that you give. If a shorter length has yet to take over, the old one counts. A
+  renewal that leaves a process lagging never moves its deadline.
+- `join_with_lease` and `renew` accept calls, and set deadlines and lengths, just as "Leases" and
+  "Changing a length" say. A refused join or renewal changes nothing.
+- `report_time` drops just the processes that are due, returns them in order, and publishes nothing.
+- `longest_wait` answers as "Leases" says. Once you've given the time that it named, nobody lags
+  behind the version that was the latest when you asked.
+
+**Stages and jobs**
+
 - An element moves at most one stage in each version. Duties name the version that they're for, and
   don't change while a process runs it.
 - Whatever one process is told to read, all are told to write. Whatever one is told to write, all
@@ -219,42 +224,54 @@ their word. A process that's dropped counts as having left.
 - A backfill is open only while every process is told to write the element, and a purge only while
   none is.
 - `jobs` lists just the open jobs, and `remaining_keys` just the keys that a job still needs, in
-  order. An open backfill or purge always has some. A report takes away the keys in its range, and
-  no others.
-- Even in a coordinator that's restored from a damaged save, no key counts as backfilled or purged
-  before its stage and its dependencies allow that job, and no process is told to read an element
-  that has yet to be backfilled or validated.
+  order. An open backfill or purge always has some. A report for it takes away the keys in its
+  range, and no others.
 - A new element is readable only if every key was reported as backfilled, it then passed validation,
   and it has been written ever since.
-- An element is absent only if every key was reported as purged after the last version that wrote it
-  went out of use.
+- An element that has been written becomes absent only once every key has been reported as purged,
+  after all processes stopped writing it.
 - An element keeps the dependencies that you declared, `schema` returns them, and it's never at a
-  later stage than one of them. Its backfill opens only after they're valid, and their purges only
-  after its own.
+  later stage than one of them. It's backfilled only after they've passed validation, and they're
+  purged only after it has been.
+
+**Changes and rollbacks**
+
+- A change can't begin during another. One that's applied has added and dropped exactly what it
+  named. One that's rolled back leaves every element at the stage where it started.
 - A failure that's reported for an open backfill or validation starts a rollback. Each version of a
   rollback takes every element one stage back, until it's where it started. A rollback keeps its
-  cause, and can't be turned forward. `roll_back` is refused only if no change is in progress, a new
-  element is public or an old one has missed writes.
-- A change can't begin during another. One that finishes has added and dropped exactly what it
-  named, or has changed no stage at all.
+  cause, and can't be turned forward.
+- `roll_back` is refused only if no change is in progress, a new element is public, or an old one is
+  no longer written.
 - `advance` waits for processes just when one is behind, and for jobs only while an element has yet
   to pass validation or be purged.
 
-The proofs stop in three places. They don't say that a change is ever accepted, or that a job ever
-opens. They take what a process does in each stage from the table in stages.stet. And those about
-earlier calls follow one coordinator, and not through a save and a restore. The ones about reusing
-a token and about leases start from any coordinator, even a restored one, and the rest from
-`Coordinator.new`.
+**Where the proofs stop**
+
+- That a change is accepted, that its jobs open and that it finishes are only tested. So is the
+  table of what a process does in each stage.
+- That a restore gives back the coordinator that you saved is only tested. So no rule is proved
+  across a restart, including the limit on how long a process from the save can lag.
+- A restored coordinator takes the save at its word. It's proved to count no backfill or purge as
+  done before the stage and the dependencies allow that job, and to let nobody read an element that
+  it counts as unfinished. But a damaged save can show work as done that never was, and the element
+  then becomes readable without it.
 
 ## What's checked at run time
 
 - A restored coordinator has to have every field that all builds have saved, and its stages,
   processes, tokens, leases, dependencies and progress have to fit together. It's refused if it has
   lost the time, or all or part of one process's lease, or has a lease that belongs to no process,
-  is already over, or has more left than its length. This damage goes unnoticed:
+  is already over, or has more left than its length. Any damage after which the parts still fit
+  together goes unnoticed, such as:
   - An older save in place of the latest.
-  - The loss of a process that has no lease along with its token, or of the keys of a job that has
-    opened.
+  - The loss of a job that has opened, or of some of its keys. That backfill, validation or purge
+    is then skipped.
+  - The loss or renaming of an element that has no dependencies, no dependents and no work left.
+    Processes are no longer told to keep it up to date.
+  - The loss of a process that has no lease along with its token, or a process that has moved from
+    `behind` to `current`. The next version doesn't wait for it.
+  - A `next_token` that's lower, but still above those in use. A token is then given out again.
   - A time, a deadline or a length that has changed to another that still fits, or a lease that has
     moved to another process. A process may then be dropped before the deadline that it was told.
   - The loss of a lease if `lease_count` is lowered to match. Its process then has no lease.
@@ -279,9 +296,10 @@ a token and about leases start from any coordinator, even a restored one, and th
   a message with a misnamed field is refused, that a range which has lost a field never counts as
   more work done, and that a damaged save is refused or can be finished.
 - Size. test/large.stet adds and drops 100,000 elements, with 100,000 processes and as many ranges,
-  in about two seconds. Two things take time with the square of their size: a chain of elements
-  that each depend on the next (6 s for 8,000), and ranges that are reported in a random order
-  (100 s for a million, against 0.2 s from a thousand workers that each go in order).
+  in about two seconds. These take time with the square of their size: a chain of elements that
+  each depend on the next (6 s for 8,000), an add in which you call `advance` after every job (15 s
+  for 100,000 elements), and ranges that are reported in a random order (100 s for a million,
+  against 0.2 s from a thousand workers that each go in order).
   test/renewals.stet makes a million renewals among 100,000 leased processes, each after giving the
   time, in under a second, whether or not they change the length. `longest_wait` looks at each
   process that lags, and a save writes them all.
