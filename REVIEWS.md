@@ -47,3 +47,59 @@ I saw each of these, and the worst is first. The schema is email, and "the chang
 These are as you settled them: an older save isn't noticed (it dropped a process at 30 that had been
 told 300), a failure that's reported after the switch is refused, and a long chain and ranges in a
 random order are slow (4 s for 8,000 elements, and 28 s for a million ranges).
+
+## 2027-01-07, at ab4520f
+
+**No bug found.** From separate projects, I looked where the review above didn't:
+
+- 45,000 random changes, 15 to a coordinator, on schemas of up to 20 elements whose names come back.
+  About 13,500 were rolled back. The moves and the rounds of jobs were those that `plan` gave, and
+  the schema was right after each. About 33,000 refusals for a cycle each named a real one.
+- 2.4 million ranges in those changes, which overlap, touch, are empty or end at bytes 0 and 255.
+- Saves that are indented, have their fields sorted, or sit in a caller's own record or variant, and
+  saves read by `decode_strict`, `decode_saved` and `try_decode`. Also lengths above 2^53.
+- Messages with odd base64, numbers or shapes, an escaped field name, or a field called `others`.
+- Going back to four earlier builds and forward again, and upgrading a program that has a release.
+- A cycle of 200,000 elements (0.1 s), 1,000 elements with 500,000 dependencies (2 s), and three
+  million processes that join and run out (4 s, and the save doesn't grow).
+
+### Gaps for the owner to decide
+
+I saw each of these, and the worst is first. The schema is email, and "the change" adds by_email.
+
+1. **Going back to an early build loses leases and tokens, with no warning.** w joins with token 1,
+   leaves, and joins with token 2 and a lease of 300. Publish version 2 of the change, and save.
+   - If 9438cfe, from before leases, restores and saves that, today's build refuses w's renewal,
+     and waits for it with no deadline.
+   - If f1d8d6e, from before tokens, does so, w then holds token 1. The first run's late leave drops
+     it, and the backfill opens while it runs version 1.
+
+   README.md lists both losses. But it also says that a build from before lengths could change
+   refuses a save in which a shorter length is waiting. Of the four, only 9ae7bde, which has leases,
+   did. The others accepted it, and dropped the lease.
+2. **A repeated `begin` undoes a cancel.** Begin dropping email, publish version 2, roll back and
+   finish. If the same `Change` then arrives again, it begins anew, and email is purged at version
+   6. A retry looks the same, but README.md doesn't say that weeding out repeats is your job.
+3. **One time in the wrong unit stops leases from running out, for good.** Give 1800000000, and then
+   1800000000000 once. A join with a lease of 30 is told 1800000000030. If it crashes, the change
+   still waits at time 1900000000, after a restore too. README.md says that such a time drops
+   processes and can't be put back, but gives no way to recover.
+4. **An element can never outlive one that it was computed from.** Add lower_email, which depends on
+   email. Dropping email is refused, in that change or a later one, and no call removes the
+   dependency. To move a field to a new form and retire the old, you have to know beforehand to
+   leave the dependency out, and README.md doesn't say so.
+5. **A second failure is refused, though NOTES.md reads as if it counted.** Add by_email and age,
+   backfill both, and report both as invalid at version 4. The second is refused as `not_open`, as
+   is one that's repeated or follows `roll_back`, so `status` never shows it. NOTES.md says that
+   `report_invalid` "counts until the next version is published", while README.md says that a failed
+   validation closes the other jobs. The rollback goes on either way.
+6. **A program that saves a coordinator can't be released after an upgrade until its author vouches
+   for the package.** Release one with 9ae7bde, and add today's. `stet release` fails with three
+   `old-bytes` errors, until you tell `stet accept` that `Fleet` and `Coordinator` are `:same`.
+   README.md doesn't say that this is the right answer, and the errors offer `:lost` too.
+7. **README.md leaves out three slow cases.**
+   - Every second range of a million, in order, and then the rest, in order: 83 s. That's two
+     workers that share the ranges alternately, when one of them starts late.
+   - Purging an element that had 100,000 dependents, in 100,000 ranges in order: 48 s, against
+     0.004 s with none. With 1,000 dependents, a million ranges took 3.5 s.
+   - Calling `jobs` before each job, as the demo does: 7 s to add 10,000 elements.
