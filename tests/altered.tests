@@ -1,7 +1,8 @@
 // A save is refused if anything that it says has changed, but not if it's only laid out anew.
 
-import json
+import json { Json }
 import staged { Coordinator, Element, Job, KeyRange }
+import ./copies { altered, rearranged, tree_of }
 import ./helpers { add_index, catch_up, token }
 
 const backfill = Job { task: :backfill, element: "by_email", version: 4 }
@@ -43,4 +44,43 @@ test "a save is refused if its next token has gone back to that of a run that ha
   var coordinator = mid_backfill()
   coordinator.leave("w", token(coordinator, "w"))
   expect_refused(coordinator, `"next_token":3`, `"next_token":2`)
+}
+
+data Server is Json { name: Text, coordinator: Coordinator }
+
+test "a save with any one part lost or changed is refused, inside a program's own record too" {
+  for other in altered(tree_of(mid_backfill())) {
+    expect json.try_decode<Coordinator>(other.json()) is none
+    expect json.try_decode<Server>(`{"name":"s","coordinator":` + other.json() + "}") is none
+  }
+}
+
+test "a save is restored however it's laid out, and by each reader" {
+  tree = tree_of(Server { name: "s", coordinator: mid_backfill() })
+  ordered = each(
+    tree,
+    rearranged(tree, members => members.sort_by(member => member.0[..])),
+    rearranged(tree, members => members.reverse()),
+  )
+
+  outer = each(ordered.json(), json.pretty(ordered.json()))
+  saved = json.parse(outer).at("coordinator").raw().json()
+  coordinator = each(
+    json.decode<Coordinator>(saved),
+    json.decode_strict<Coordinator>(saved),
+    json.decode_saved<Coordinator>(saved),
+    json.decode<Server>(outer).coordinator,
+    json.parse(outer).at("coordinator").decode<Coordinator>(),
+    ordered.at("coordinator").decode<Coordinator>(),
+  )
+
+  expect coordinator.lagging() == ["w"] and coordinator.deadline_of("w") == 30
+  expect coordinator.remaining_keys(backfill) == [KeyRange.starting_at("m")]
+}
+
+test "a save is restored after another program has escaped its text" {
+  var coordinator = Coordinator.new([Element { name: "é/<" }])
+  _ = coordinator.join("é/<")
+  escaped = json.encode(coordinator).replace("é/<", `\u00e9\/\u003c`)
+  expect json.encode(json.decode<Coordinator>(escaped)) == json.encode(coordinator)
 }

@@ -7,6 +7,7 @@ import staged {
   Cause, Change, Coordinator, Duties, Element, Expired, Job, KeyRange, Renewed, Status, Task, Token,
   Violation, Wait,
 }
+import ./copies { altered, rearranged, tree_of }
 
 const names: List<Text> = ["a", "b", "c", "d"]
 const processes: List<Text> = ["ann", "bo", "cy"]
@@ -324,7 +325,10 @@ fn call_both(edit real: Coordinator, edit model: Model, edit rng: random.Rng) {
         model.cause = :invalid(Violation { element: job.element, details: "bad" })
       }
     }
-    76 => real = json.decode<Coordinator>(json.encode(real))
+    76 => {
+      save = rearranged(tree_of(real), members => rng.shuffle(edit members))
+      real = json.decode<Coordinator>(json.pretty(save.json()))
+    }
     77 => expect (real.roll_back() succeeds) == model.roll_back()
     100..=107 => {
       length = some_length(edit rng, model.time)
@@ -376,4 +380,12 @@ test "the coordinator agrees with the model" (seed: u64) {
     expect processes.all(process => real.deadline_of(process) == model.deadline_of(process))
     expect real.time() == model.time and real.longest_wait() == model.longest_wait()
   }
+}
+
+test "whatever calls were made, a save with any one part lost or changed is refused" (seed: u64) {
+  var real = Coordinator.new([]), model = Model {}, rng = random.new(seed)
+  for _ in 0..rng.below(400) { call_both(edit real, edit model, edit rng) }
+  save = tree_of(real)
+  expect json.try_decode<Coordinator>(save.json()) is not none
+  for other in altered(save) { expect json.try_decode<Coordinator>(other.json()) is none }
 }
