@@ -63,6 +63,12 @@ pub fn rearranged(tree: Tree, arrange: fn(edit List<(Text, Tree)>)) -> Tree {
   }
 }
 
+// Returns the value itself, and each one inside it.
+pub fn parts_of(tree: Tree) -> List<Tree> {
+  inside = if tree is :list(items) { items } else { members_of(tree).map(member => member.1) }
+  [tree] + inside.flat_map(part => parts_of(part))
+}
+
 fn members_of(tree: Tree) -> List<(Text, Tree)> {
   :object(fields) = tree else return []
   List.filled_by(fields.names.size, at => (fields.names[at], fields.values[at]))

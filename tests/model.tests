@@ -1,13 +1,13 @@
 // Compares the coordinator with a slow model, which keeps a stage for each element in each version.
 // The model calls nothing of the package's, and rolls back by replaying its versions in reverse.
 
-import json
+import json { Json }
 import random
 import staged {
   Cause, Change, Coordinator, Duties, Element, Expired, Job, KeyRange, Renewed, Status, Task, Token,
   Violation, Wait,
 }
-import ./copies { altered, rearranged, tree_of }
+import ./copies { altered, parts_of, rearranged, tree_of }
 
 const names: List<Text> = ["a", "b", "c", "d"]
 const processes: List<Text> = ["ann", "bo", "cy"]
@@ -382,10 +382,21 @@ test "the coordinator agrees with the model" (seed: u64) {
   }
 }
 
-test "whatever calls were made, a save with any one part lost or changed is refused" (seed: u64) {
+fn any_save(seed: u64) -> json.Tree {
   var real = Coordinator.new([]), model = Model {}, rng = random.new(seed)
   for _ in 0..rng.below(400) { call_both(edit real, edit model, edit rng) }
-  save = tree_of(real)
+  tree_of(real)
+}
+
+test "whatever calls were made, a save with any one part lost or changed is refused" (seed: u64) {
+  save = any_save(seed)
   expect json.try_decode<Coordinator>(save.json()) is not none
   for other in altered(save) { expect json.try_decode<Coordinator>(other.json()) is none }
+}
+
+// Every earlier build needs these four fields, so what this reader refuses, they all do.
+data Earlier is Json { fleet: json.Tree, plan: json.Tree, phase: Text, previous: Text }
+
+test "whatever calls were made, no earlier build could read a save or any part of it" (seed: u64) {
+  for part in parts_of(any_save(seed)) { expect json.try_decode<Earlier>(part.json()) is none }
 }

@@ -1,8 +1,8 @@
 // A process keeps its name when it restarts, and messages from its earlier runs may still arrive.
 
 import json
-import staged { Coordinator, KeyRange }
-import ./helpers { add_index, catch_up, job_for, token, with_email }
+import staged { Coordinator, KeyRange, Token }
+import ./helpers { add_index, catch_up, finish_jobs, job_for, token, with_email }
 
 test "a repeated leave doesn't drop the next run" {
   var coordinator = with_email()
@@ -88,4 +88,27 @@ test "each process in an earlier build's save gets a token that no later join gi
   }
 
   expect coordinator.remaining_keys(job_for(coordinator, :backfill, "by_email")) == [KeyRange.all()]
+}
+
+// Build 55d764f wrote this, after w had joined, left, and joined again with a lease of 300.
+const second_run = `{"status":"applying",`
+  + `"fleet":{"latest":2,"current":[],"behind":["w"],"tokens":{"w":2},"next_token":3,`
+  + `"time":0,"leases":{"w":{"length":300,"deadline":300}},"lease_count":1},`
+  + `"plan":{"entries":{"email":{"role":"kept","depends_on":[]},`
+  + `"by_email":{"role":"added","depends_on":["email"]}},"dependents":{"email":["by_email"]}},`
+  + `"phase":"deleting_new","previous":"unchanged",`
+  + `"unverified":{"by_email":{"ranges":[{"start":"","end":null}]}},"unpurged":{}}`
+
+test "a second run keeps its token and its lease through an upgrade" {
+  var coordinator = json.decode<Coordinator>(second_run)
+  coordinator.leave("w", Token(1))
+  expect coordinator.deadline_of("w") == 300 and coordinator.advance() == :waiting_for_processes
+
+  for version in 3..=5 {
+    catch_up(edit coordinator)
+    finish_jobs(edit coordinator)
+    expect coordinator.advance() == :published(version)
+  }
+
+  expect coordinator.stage("by_email") == :public
 }
