@@ -5,10 +5,11 @@
 
 pub module
 
-part jobs, leasing, rollback
+part jobs, leasing, rollback, saving
 
 must only panic explicitly
 
+import format
 import json { Json }
 import ./fleet { Fleet }
 import ./keyspace { KeySet }
@@ -70,8 +71,6 @@ ChangeInProgress is Shown {
   fn text(self) -> Text { "another change is still in progress" }
 }
 
-// No field has a default, or a saved copy that had lost one would pass for having no work left. A
-// restore tests the claims about the fields, so they rule out progress that can't have been made.
 pub type Coordinator {
   pub readonly status: Status,
   fleet: Fleet,
@@ -84,44 +83,9 @@ pub type Coordinator {
   // Each element that's on its way out and may still have data, and the keys left to purge.
   unpurged: Map<Text, KeySet>,
 }
-  claim -1 <= Int(@phase) - Int(@previous) <= 1
-  claim Int(@plan.first_phase()) <= Int(@phase) <= Int(@plan.last_phase())
-  claim @status.is_busy() or (@fleet.is_caught_up() and @phase == @status.goal(@plan))
-  // Those that are behind run a version that the change has left, and no rollback went too far.
-  claim not @status.is_reversed()
-    or (@plan.is_reversible(@phase) and @plan.is_reversible(@previous))
-  claim @status.is_reversed() or Int(@previous) <= Int(@phase)
-  claim @previous != @phase or (@phase == @plan.first_phase() and @fleet.is_caught_up())
-  // The work that's left is for this change, and none of it is overdue.
-  claim not @phase.added.is_read or @unverified.is_empty()
-  claim every element, _ in @unverified { @plan.role(element) == :added }
-  claim every element, keys in @unpurged {
-    @plan.role(element) == @status.leaving_role() and not keys.is_empty()
-  }
-  claim @phase.stage(@status.leaving_role()) != :absent
-    or @previous == @phase
-    or @unpurged.is_empty()
-  // No key has been covered for a job that can't have opened yet.
-  claim every element, entry in @plan.entries {
-    if entry.role == :added
-        and not @status.is_reversed()
-        and (Int(@phase.added) < Int(Stage.backfill)
-          or entry.depends_on.any(dependency => @unverified.has(dependency))) {
-      is_untouched(@unverified, element)
-    }
-  }
-  claim every element, entry in @plan.entries {
-    if entry.role == @status.leaving_role()
-        and (@phase.stage(entry.role).is_written
-          or (@phase.stage(entry.role).is_deleted and not @fleet.is_caught_up())) {
-      is_untouched(@unpurged, element)
-    }
-  }
-  claim every element, _ in @unpurged {
-    every dependency in @plan.dependencies_of(element) {
-      @plan.role(dependency) == :kept or is_untouched(@unpurged, dependency)
-    }
-  }
+  claim phases_fit(@status, @fleet, @plan, @phase, @previous)
+  claim backfills_fit(@status, @plan, @phase, @unverified)
+  claim purges_fit(@status, @fleet, @plan, @phase, @previous, @unpurged)
   // Each call leaves alone what isn't its business.
   claim every pub method except [begin] { identical(@plan, old @plan) }
   claim every pub method except [advance] { @version() == (old self).version() }
@@ -154,9 +118,6 @@ pub type Coordinator {
       }
     }
   }
-
-// Save it after each change to it, and before any process hears of that change.
-pub Coordinator is Json { is_saved = true }
 
 // Starts at version 1, with the elements that are already public.
 pub fn Coordinator.new(schema: [Element]) -> Coordinator fails PlanError {

@@ -1,0 +1,99 @@
+// Saving a coordinator, and what has to be true of a save before it's restored.
+
+part of staged
+
+// Save it after each change to it, and before any process hears of that change.
+pub Coordinator is Json {
+  is_saved = true
+
+  fn put_to(self, edit out: json.Out, levels: format.Levels) {
+    Contents {
+      status: @status,
+      fleet: @fleet,
+      plan: @plan,
+      phase: @phase,
+      previous: @previous,
+      unverified: @unverified,
+      unpurged: @unpurged,
+    }.put_to(edit out, levels)
+  }
+
+  fn get_from<I: format.Reader of json.In>(edit input: I, levels: format.Levels) -> Coordinator? {
+    contents = try Contents.get_from(edit input, levels)
+    input.read_or_unfit(contents.restore(), "must have stages and progress that fit together")
+  }
+}
+
+// No field has a default, or a saved copy that had lost one would pass for having no work left.
+data Contents is Json {
+  status: Status,
+  fleet: Fleet,
+  plan: Plan,
+  phase: Phase,
+  previous: Phase,
+  unverified: Map<Text, KeySet>,
+  unpurged: Map<Text, KeySet>,
+}
+
+// Returns none for progress that can't have been made.
+fn Contents.restore(take self) -> Coordinator? {
+  Contents { status, fleet, plan, phase, previous, unverified, unpurged } = take self
+  if not phases_fit(status, fleet, plan, phase, previous)
+      or not backfills_fit(status, plan, phase, unverified)
+      or not purges_fit(status, fleet, plan, phase, previous, unpurged) {
+    return none
+  }
+
+  Coordinator { status, fleet, plan, phase, previous, unverified, unpurged }
+}
+
+// These three are claimed of every coordinator, so a restore has to test them.
+
+fn phases_fit(status: Status, fleet: Fleet, plan: Plan, phase: Phase, previous: Phase) -> Bool {
+  -1 <= Int(phase) - Int(previous) <= 1
+    and Int(plan.first_phase()) <= Int(phase) <= Int(plan.last_phase())
+    and (status.is_busy() or (fleet.is_caught_up() and phase == status.goal(plan)))
+    // Those that are behind run a version that the change has left, and no rollback went too far.
+    and (not status.is_reversed() or (plan.is_reversible(phase) and plan.is_reversible(previous)))
+    and (status.is_reversed() or Int(previous) <= Int(phase))
+    and (previous != phase or (phase == plan.first_phase() and fleet.is_caught_up()))
+}
+
+// The work that's left is for this change, and none of it is overdue. No key has been covered for a
+// job that can't have opened yet.
+fn backfills_fit(status: Status, plan: Plan, phase: Phase, unverified: Map<Text, KeySet>) -> Bool {
+  is_too_soon = Int(phase.added) < Int(Stage.backfill)
+  (not phase.added.is_read or unverified.is_empty())
+    and unverified.all((element, _) => plan.role(element) == :added)
+    and plan.entries.all(
+      (element, entry) => entry.role != :added
+        or status.is_reversed()
+        or not (is_too_soon or entry.depends_on.any(dependency => unverified.has(dependency)))
+        or is_untouched(unverified, element)
+    )
+}
+
+// The same goes for purges.
+fn purges_fit(
+  status: Status,
+  fleet: Fleet,
+  plan: Plan,
+  phase: Phase,
+  previous: Phase,
+  unpurged: Map<Text, KeySet>,
+) -> Bool {
+  leaving = status.leaving_role()
+  stage = phase.stage(leaving)
+  is_too_soon = stage.is_written or (stage.is_deleted and not fleet.is_caught_up())
+  (stage != :absent or previous == phase or unpurged.is_empty())
+    and unpurged.all((element, keys) => plan.role(element) == leaving and not keys.is_empty())
+    and plan.entries.all(
+      (element, entry) => entry.role != leaving
+        or not is_too_soon
+        or is_untouched(unpurged, element)
+    )
+    and unpurged.all(
+      (element, _) => plan.dependencies_of(element)
+        .all(dependency => plan.role(dependency) == :kept or is_untouched(unpurged, dependency))
+    )
+}
