@@ -7,7 +7,7 @@ pub Coordinator is Json {
   is_saved = true
 
   fn put_to(self, edit out: json.Out, levels: format.Levels) {
-    Contents {
+    contents = json.encode_raw(Contents {
       status: @status,
       fleet: @fleet,
       plan: @plan,
@@ -15,17 +15,70 @@ pub Coordinator is Json {
       previous: @previous,
       unverified: @unverified,
       unpurged: @unpurged,
-    }.put_to(edit out, levels)
+    })
+
+    checksum = checksums.checksum_of(contents) else panic("a save has no fraction or repeated name")
+    Save { sealed: Sealed { checksum, contents } }.put_to(edit out, levels)
   }
 
   fn get_from<I: format.Reader of json.In>(edit input: I, levels: format.Levels) -> Coordinator? {
-    contents = try Contents.get_from(edit input, levels)
+    save = try Save.get_from(edit input, levels)
+    contents = if save.sealed is some(sealed) {
+      try input.read_or_unfit(sealed.open(), "doesn't match its checksum, so it has been damaged")
+    } else {
+      try save.earlier_contents(edit input)
+    }
+
     input.read_or_unfit(contents.restore(), "must have stages and progress that fit together")
   }
 }
 
-// No field has a default, or a saved copy that had lost one would pass for having no work left.
-data Contents is Json {
+// Earlier builds saved all of these but `sealed`, with no checksum. This one saves only `sealed`,
+// so that they refuse it. A build that saves more needs a new name too, or this one would lose
+// that.
+data Save {
+  sealed: Sealed? = none,
+  status: Status? = none,
+  fleet: Fleet? = none,
+  plan: Plan? = none,
+  phase: Phase? = none,
+  previous: Phase? = none,
+  unverified: Map<Text, KeySet>? = none,
+  unpurged: Map<Text, KeySet>? = none,
+}
+
+Save is Json { null_is_none = false }
+
+// Each field is needed, or a copy that had lost one would pass for having no work left.
+fn Save.earlier_contents<I: format.Reader of json.In>(take self, edit input: I) -> Contents? {
+  Save { status, fleet, plan, phase, previous, unverified, unpurged, .. } = take self
+  Contents {
+    status: try needed(edit input, "status", status),
+    fleet: try needed(edit input, "fleet", fleet),
+    plan: try needed(edit input, "plan", plan),
+    phase: try needed(edit input, "phase", phase),
+    previous: try needed(edit input, "previous", previous),
+    unverified: try needed(edit input, "unverified", unverified),
+    unpurged: try needed(edit input, "unpurged", unpurged),
+  }
+}
+
+fn needed<I: format.Reader of json.In, T: Owned>(edit input: I, name: Str, take field: T?) -> T? {
+  from name
+
+  if field is none { input.missing(name) }
+  field
+}
+
+// The checksum is of the JSON itself, so it covers even a part that a reader would do without.
+data Sealed is Json { checksum: Text, contents: json.RawJson }
+
+fn Sealed.open(self) -> Contents? {
+  if checksums.checksum_of(@contents) != @checksum { return none }
+  json.try_decode<Contents>(@contents.text())
+}
+
+data Contents {
   status: Status,
   fleet: Fleet,
   plan: Plan,
@@ -34,6 +87,9 @@ data Contents is Json {
   unverified: Map<Text, KeySet>,
   unpurged: Map<Text, KeySet>,
 }
+
+// With the old name, contents that had lost their seal would pass for an earlier build's save.
+Contents is Json { previous as "previous_phase" }
 
 // Returns none for progress that can't have been made.
 fn Contents.restore(take self) -> Coordinator? {

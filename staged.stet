@@ -11,6 +11,7 @@ must only panic explicitly
 
 import format
 import json { Json }
+import ./checksums
 import ./fleet { Fleet }
 import ./keyspace { KeySet }
 import ./leases

@@ -22,6 +22,20 @@ fn mid_backfill() -> Coordinator {
   coordinator
 }
 
+// The first build with checksums wrote this. Later ones have to work out the same checksum for it.
+const first_sealed = `{"sealed":{"checksum":"dc8857113e3bee00","contents":{"status":"applying",`
+  + `"fleet":{"latest":4,"current":[],"behind":["w"],"tokens":{"w":2},"next_token":3,"time":0,`
+  + `"leases":{"w":{"length":30,"deadline":30}},"lease_count":1},`
+  + `"plan":{"entries":{"email":{"role":"kept","depends_on":[]},`
+  + `"age":{"role":"kept","depends_on":[]},"by_email":{"role":"added","depends_on":["email"]}},`
+  + `"dependents":{"email":["by_email"]}},"phase":"filling_new","previous_phase":"writing_new",`
+  + `"unverified":{"by_email":{"ranges":[{"start":"bQ==","end":null}]}},"unpurged":{}}}}`
+
+test "a save with a checksum is written and restored as it first was" {
+  expect json.encode(mid_backfill()) == first_sealed
+  expect json.encode(json.decode<Coordinator>(first_sealed)) == first_sealed
+}
+
 fn expect_refused(coordinator: Coordinator, from: Str, to: Str) {
   saved = json.encode(coordinator)
   expect saved.contains(from) and json.try_decode<Coordinator>(saved) is not none

@@ -5,7 +5,7 @@ import staged {
 }
 import ./helpers {
   add_email, add_index, after_steps, catch_up, drop_fax, finish_jobs, job_for, replace_fax, schema,
-  token, with_email,
+  token, unsealed, with_email,
 }
 
 test "a process that joins is told to use the whole schema" {
@@ -238,8 +238,8 @@ test "a coordinator that's restored carries on in the middle of a backfill" {
   expect stages_ahead(edit restored, "fax") == [:backfill, :write_only, :delete_only, :absent]
 }
 
-test "a saved coordinator that has skipped a stage or a backfill is refused" {
-  saved = json.encode(after_steps(add_email, 3))
+test "an earlier build's save that has skipped a stage or a backfill is refused" {
+  saved = unsealed(after_steps(add_email, 3))
   (from, to) = each(
     (`"previous":"writing_new"`, `"previous":"unchanged"`),
     (`"phase":"filling_new","previous":"writing_new"`, `"phase":"switched","previous":"switched"`),

@@ -58,6 +58,12 @@ pub fn restored(coordinator: Coordinator) -> Coordinator {
   json.decode<Coordinator>(json.encode(coordinator))
 }
 
+// Returns what the last build without checksums saved for this coordinator.
+pub fn unsealed(coordinator: Coordinator) -> Text {
+  contents = json.parse(json.encode(coordinator)).at("sealed").at("contents").raw()
+  contents.text().replace(`"previous_phase":`, `"previous":`)
+}
+
 // The schema is email, and this change adds an index on it.
 pub fn with_email() -> Coordinator { Coordinator.new([Element { name: "email" }]) }
 

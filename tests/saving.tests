@@ -1,9 +1,10 @@
-// What's read back from a saved coordinator, and which damaged copies are refused.
+// What's read back from the saves of earlier builds, and which damaged copies are refused. These
+// have no checksum, so all that can be checked is that their parts are there, and fit together.
 
 import json { Json }
 import random
 import staged { Change, Coordinator, Job, KeyRange, Token }
-import ./helpers { add_email, after_steps, catch_up, drop_fax, replace_fax }
+import ./helpers { add_email, after_steps, catch_up, drop_fax, replace_fax, unsealed }
 
 // The first release wrote this, in the middle of a backfill. Later ones have to go on reading it.
 const mid_backfill = `{"status":"applying",`
@@ -17,33 +18,44 @@ const mid_backfill = `{"status":"applying",`
   + `"email":{"ranges":[{"start":"","end":"Zw=="},{"start":"cA=="}]}},`
   + `"unpurged":{"fax":{"ranges":[{"start":""}]},"by_fax":{"ranges":[{"start":""}]}}}`
 
-// The same coordinator, as it's saved today.
-const saved_today = mid_backfill
+// The same coordinator, as the last build without checksums saved it.
+const last_unsealed = mid_backfill
   .replace(`["bo"]`, `["bo"],"tokens":{"ann":1,"bo":2},"next_token":3`)
   .replace(`"next_token":3`, `"next_token":3,"time":0,"leases":{},"lease_count":0`)
   .replace(`{"start":""}`, `{"start":"","end":null}`)
   .replace(`{"start":"cA=="}`, `{"start":"cA==","end":null}`)
 
-test "a coordinator that the first release saved is restored, and saved in today's form" {
-  coordinator = json.decode<Coordinator>(each(mid_backfill, saved_today))
+test "a coordinator that the first release saved is restored, and gains the later fields" {
+  coordinator = json.decode<Coordinator>(each(mid_backfill, last_unsealed))
   job = Job { task: :backfill, element: "email", version: 4 }
   expect coordinator.jobs() == [job] and coordinator.lagging() == ["bo"]
   expect coordinator.remaining_keys(job) == [KeyRange.between("", "g"), KeyRange.starting_at("p")]
-  expect json.encode(coordinator) == saved_today
+  expect unsealed(coordinator) == last_unsealed
 }
 
 test "a saved coordinator with a missing field is refused" {
   fields = "status fleet latest current behind plan entries role depends_on dependents phase "
     + "previous unverified unpurged ranges start end tokens next_token time leases lease_count"
   name = "\"{each(fields.words().list())}\":"
-  expect saved_today.contains(name)
+  expect last_unsealed.contains(name)
 
   // A new coordinator is tried too, since its fields hold what a default would.
-  for saved in [copy mid_backfill, copy saved_today, json.encode(Coordinator.new([]))] {
+  for saved in [copy mid_backfill, copy last_unsealed, unsealed(Coordinator.new([]))] {
     if saved.contains(name) {
       expect json.try_decode<Coordinator>(saved.replace(name, `"lost":`)) is none
     }
   }
+}
+
+test "an earlier build's save is refused in the same words, and by the same readers, as before" {
+  lost = mid_backfill.replace(`"status":"applying",`, "")
+  expect json.decode<Coordinator>(lost) fails error and error.text().contains(`"status": is needed`)
+  expect json.try_decode<Coordinator>(mid_backfill.replace(`"applying"`, "null")) is none
+
+  extra = mid_backfill.replace(`"status":`, `"note":1,"status":`)
+  expect json.decode<Coordinator>(extra) succeeds
+  expect json.decode_strict<Coordinator>(extra) fails
+  expect json.decode_saved<Coordinator>(extra) fails
 }
 
 // Sets the value at a path of names, such as "fleet behind", or removes it if there's no value.
@@ -58,7 +70,7 @@ fn damage(edit save: json.Tree, path: Str, value: Str?) {
 
 // The coordinator's own save has to be restored, so that only the damage explains the refusal.
 fn expect_refused(coordinator: Coordinator, path: Str, value: Str?) {
-  var save = json.decode<json.Tree>(json.encode(coordinator))
+  var save = json.decode<json.Tree>(unsealed(coordinator))
   expect json.try_decode<Coordinator>(save.json()) is not none
   damage(edit save, path, value)
   expect json.try_decode<Coordinator>(save.json()) is none
@@ -117,7 +129,7 @@ test "a save is refused if those that are behind run a version that the change n
 
 test "a save is refused if its elements depend on each other" {
   (change, first, second) = each((add_email, "email", "by_email"), (drop_fax, "fax", "by_fax"))
-  var save = json.decode<json.Tree>(json.encode(after_steps(change, 1)))
+  var save = json.decode<json.Tree>(unsealed(after_steps(change, 1)))
   damage(edit save, "plan entries {first} depends_on", json.encode([second]))
   damage(edit save, "plan dependents {second}", json.encode([first]))
   expect json.try_decode<Coordinator>(save.json()) is none
@@ -141,7 +153,7 @@ test "a save is refused if a token is lost, is shared, or would be given again" 
     ("fleet tokens ann", some("-1")),
   )
 
-  expect_refused(json.decode<Coordinator>(saved_today), path, value)
+  expect_refused(json.decode<Coordinator>(last_unsealed), path, value)
 }
 
 test "a save is refused if a process is lost, or has two versions" {
@@ -152,7 +164,7 @@ test "a save is refused if a process is lost, or has two versions" {
     ("fleet latest", "1"),
   )
 
-  expect_refused(json.decode<Coordinator>(saved_today), path, value)
+  expect_refused(json.decode<Coordinator>(last_unsealed), path, value)
 }
 
 test "a save whose tokens are damaged isn't taken for one from before there were tokens" {
@@ -161,7 +173,7 @@ test "a save whose tokens are damaged isn't taken for one from before there were
 }
 
 // At time 120, Ann has 10 left of her lease of 30, and Bo has no lease.
-const with_a_lease = saved_today.replace(
+const with_a_lease = last_unsealed.replace(
   `"time":0,"leases":{},"lease_count":0`,
   `"time":120,"leases":{"ann":{"length":30,"deadline":130}},"lease_count":1`,
 )
@@ -170,7 +182,7 @@ test "a save keeps the time and each lease" {
   coordinator = json.decode<Coordinator>(with_a_lease)
   expect coordinator.time() == 120
   expect coordinator.deadline_of("ann") == 130 and coordinator.deadline_of("bo") is none
-  expect json.encode(coordinator) == with_a_lease
+  expect unsealed(coordinator) == with_a_lease
 }
 
 test "a save is refused if it has lost the time, or all or part of a lease" {
@@ -200,8 +212,8 @@ const with_a_shortening = with_a_lease.replace(`"length":30`, `"length":{"curren
 test "a lease that the last build saved can be shortened, and a save then keeps both lengths" {
   var coordinator = json.decode<Coordinator>(with_a_lease)
   expect coordinator.renew("ann", Token(1), 4, length: 5).deadline == 130
-  expect json.encode(coordinator) == with_a_shortening
-  expect json.encode(json.decode<Coordinator>(with_a_shortening)) == with_a_shortening
+  expect unsealed(coordinator) == with_a_shortening
+  expect unsealed(json.decode<Coordinator>(with_a_shortening)) == with_a_shortening
 }
 
 test "a save is refused if it has lost either of a lease's two lengths, or they don't fit" {
@@ -219,13 +231,13 @@ test "a save is refused if it has lost either of a lease's two lengths, or they 
 
 test "a save is refused if a lease belongs to no process, or its time is before 0" {
   expect json.try_decode<Coordinator>(with_a_lease.replace(`"ann":{`, `"cy":{`)) is none
-  expect_refused(json.decode<Coordinator>(saved_today), "fleet time", "-1")
+  expect_refused(json.decode<Coordinator>(last_unsealed), "fleet time", "-1")
 }
 
 test "a save that has lost some of its later fields isn't taken for an earlier build's" {
   fields = ["tokens", "next_token", "time", "leases", "lease_count"]
   lost = fields.filter(_ => each(false, true))
-  saved = each(with_a_lease, saved_today)
+  saved = each(with_a_lease, last_unsealed)
   var save = json.decode<json.Tree>(saved), misnamed = copy saved
   for field in lost {
     damage(edit save, "fleet {field}", none)
@@ -241,7 +253,7 @@ data Server is Json { coordinator: Coordinator }
 
 test "an earlier build's save is restored inside a program's own record too" {
   server = json.decode<Server>(`{"coordinator":` + mid_backfill + `}`)
-  expect json.encode(server.coordinator) == saved_today
+  expect unsealed(server.coordinator) == last_unsealed
 }
 
 const elements: List<Text> = ["fax", "by_fax", "email", "by_email"]
@@ -325,7 +337,7 @@ test "a damaged save is refused, or else its change ends and another can begin" 
         coordinator.roll_back() catch :too_late {}
       }
 
-      var save = json.decode<json.Tree>(json.encode(coordinator))
+      var save = json.decode<json.Tree>(unsealed(coordinator))
       for _ in 0..=rng.below(3) { damage_at_random(edit save, edit rng) }
       var restored = json.try_decode<Coordinator>(save.json()) else continue
       expect_to_finish(edit restored)
