@@ -92,8 +92,8 @@ pub fn Coordinator.remaining_keys(self, job: Job) -> List<KeyRange> fails JobErr
 
   if not @is_open(job) { fail :not_open(job) }
   match job.task {
-    :backfill => @unverified[job.element].ranges
-    :purge => @unpurged[job.element].ranges
+    :backfill => @unverified[job.element].ranges()
+    :purge => @unpurged[job.element].ranges()
     :validate => fail :wrong_task(job)
   }
 }
@@ -151,7 +151,7 @@ pub fn Coordinator.report_valid(edit self, job: Job) fails JobError {
 
 fn all_keys_of(plan: Plan, role: Role) -> Map<Text, KeySet> {
   claim every element: Text { result.has(element) == (plan.role(element) == role) }
-  claim every _, keys in result { keys == KeySet.all() }
+  claim every _, keys in result { keys.is_all() }
 
   var pending = Map<Text, KeySet>()
   for element, entry in plan.entries {
@@ -163,7 +163,7 @@ fn all_keys_of(plan: Plan, role: Role) -> Map<Text, KeySet> {
 
 // Whether the element still has every key left to cover.
 fn is_untouched(pending: Map<Text, KeySet>, element: Str) -> Bool {
-  pending.get(element) is some(keys) and keys == KeySet.all()
+  pending.get(element) is some(keys) and keys.is_all()
 }
 
 // Whether the coordinator would let this key of the element be read with no further backfill.

@@ -5,6 +5,7 @@
 
 import format
 import json { Json }
+import sorted { SortedMap }
 
 // The keys from `start` up to but not including `end`. With no end, it includes all later keys.
 pub data KeyRange { start: List<u8>, end: List<u8>? = none }
@@ -69,16 +70,29 @@ pub fn KeyRange.is_empty(self) -> Bool { @ends_by(@start) }
 // Whether all of the range comes before this key.
 fn KeyRange.ends_by(self, key: [u8]) -> Bool { @end is some(end) and end <= key }
 
-// The ranges are in order and don't overlap, so a report finds its place by binary search.
-pub type KeySet { pub readonly ranges: List<KeyRange> }
-  claim every range in @ranges { not range.is_empty() }
-  claim every i in 1..@ranges.size { @ranges[i - 1].ends_by(@ranges[i].start) }
+fn KeyRange.overlaps(self, other: KeyRange) -> Bool {
+  not @ends_by(other.start) and not other.ends_by(@start)
+}
+
+// Maps the start of each range to its end. None overlap, so a report needs only a few lookups.
+pub type KeySet { ends: SortedMap<List<u8>, List<u8>?> }
+  claim @ends.is_valid()
+  claim every entry in @ends.entries() { not range_of(entry).is_empty() }
+  claim every entry in @ends.entries() {
+    every later in @ends.entries() {
+      if entry.key < later.key { range_of(entry).ends_by(later.key) }
+    }
+  }
+
+fn range_of(entry: sorted.Entry<List<u8>, List<u8>?>) -> KeyRange {
+  KeyRange { start: entry.key, end: entry.value }
+}
 
 // Earlier builds saved an open range with no end, so here that's accepted. These are the keys that
 // are left, and a range that has lost its end can only add to them.
 pub KeySet is Json {
   fn put_to(self, edit out: json.Out, levels: format.Levels) {
-    SavedKeys { ranges: @ranges.map(SentRange.of) }.put_to(edit out, levels)
+    SavedKeys { ranges: @ranges().map(SentRange.of) }.put_to(edit out, levels)
   }
 
   fn get_from<I: format.Reader of json.In>(edit input: I, levels: format.Levels) -> KeySet? {
@@ -94,56 +108,119 @@ pub KeySet is Json {
 
 data SavedKeys is Json { ranges: List<SentRange> }
 
-fn KeySet.of(take ranges: List<KeyRange>) -> KeySet? {
-  for at, range in ranges {
-    if range.is_empty() or (at > 0 and not ranges[at - 1].ends_by(range.start)) { return none }
+fn KeySet.of(ranges: [KeyRange]) -> KeySet? {
+  var ends = SortedMap.new<List<u8>, List<u8>?>()
+  for range in ranges {
+    if range.is_empty() or (ends.last() is some(last) and not range_of(last).ends_by(range.start)) {
+      return none
+    }
+
+    _ = ends.put(range.start, range.end)
   }
 
-  KeySet { ranges }
+  KeySet { ends }
 }
 
 pub fn KeySet.all() -> KeySet {
-  claim not result.is_empty()
+  claim result.is_all() and not result.is_empty()
   claim every key: List<u8> { result.has(key) }
 
-  KeySet { ranges: [KeyRange.all()] }
+  var ends = SortedMap.new<List<u8>, List<u8>?>()
+  _ = ends.put([], none)
+  KeySet { ends }
 }
 
 pub spec fn KeySet.has(self, key: [u8]) -> Bool {
-  any range in @ranges { range.has(key) }
+  any entry in @ends.entries() { range_of(entry).has(key) }
 }
 
 pub fn KeySet.is_empty(self) -> Bool {
   claim result == every key: List<u8> { not @has(key) }
 
-  @ranges.is_empty()
+  @ends.is_empty()
+}
+
+// Whether nothing has been removed.
+pub fn KeySet.is_all(self) -> Bool {
+  claim result == (@ends.size == 1 and every key: List<u8> { @has(key) })
+
+  @ends.first() is some(first) and first.key.is_empty() and first.value is none
+}
+
+pub fn KeySet.ranges(self) -> List<KeyRange> {
+  claim result.is_empty() == @is_empty()
+  claim every key: List<u8> { result.any(range => range.has(key)) == @has(key) }
+  claim every i in 1..result.size { result[i - 1].end is some(end) and end <= result[i].start }
+
+  @ends.iter().map((start, end) => KeyRange { start, end })
 }
 
 pub fn KeySet.remove(edit self, done: KeyRange) {
   claim every key: List<u8> { @has(key) == ((old self).has(key) and not done.has(key)) }
 
-  proof ranges_are_apart(self)
   if done.is_empty() { return }
-  first = @ranges.partition_point(range => range.ends_by(done.start))
-  after = @ranges.partition_point(range => not done.ends_by(range.start))
-  if first >= after { return }
+  while @last_overlapping(done) is some(range) {
+    invariant every key: List<u8> {
+      (@has(key) and not done.has(key)) == ((old self).has(key) and not done.has(key))
+    }
 
-  // Only the first and the last of the overlapping ranges can stick out.
-  var rest = List<KeyRange>()
-  if @ranges[first].start < done.start {
-    rest.push(KeyRange.between(@ranges[first].start, done.start))
+    invariant every key: List<u8> { (old self).has(key) or not @has(key) }
+
+    decreases @count_overlapping(done)
+
+    @cut_short(range, done)
+    if done.end is some(end) and not range.ends_by(end) {
+      @add(KeyRange { start: end, end: range.end })
+    }
+
+    if range.start <= done.start { break }
   }
-
-  if done.end is some(end) and not @ranges[after - 1].ends_by(end) {
-    rest.push(KeyRange { start: end, end: @ranges[after - 1].end })
-  }
-
-  @ranges.replace_range(first, after, rest)
 }
 
-// The type's claim only compares neighbors, so that a saved set can be checked in one pass.
-proof fn ranges_are_apart(keys: KeySet) {
-  claim every j in 0..keys.ranges.size {
-    every i in 0..j { keys.ranges[i].ends_by(keys.ranges[j].start) }
+fn KeySet.last_overlapping(self, done: KeyRange) -> KeyRange? {
+  claim if result is some(range) {
+    range.overlaps(done) and @ends.get(range.start) == some(range.end) and every key: List<u8> {
+      if @has(key) and done.has(key) { key < range.start or range.has(key) }
+    }
+  } else {
+    every entry in @ends.entries() { not range_of(entry).overlaps(done) }
   }
+
+  var before = if done.end is some(end) { @ends.iter().less_than(end) } else { @ends.iter() }
+  before = before.descending()
+  last = range_of(try before.next())
+  if last.overlaps(done) { last } else { none }
+}
+
+// Leaves just the part of `range` that comes before `done`.
+fn KeySet.cut_short(edit self, range: KeyRange, done: KeyRange) {
+  proved require @ends.get(range.start) == some(range.end) and range.overlaps(done)
+  claim every key: List<u8> {
+    @has(key) == ((old self).has(key) and not (range.has(key) and done.start <= key))
+  }
+
+  claim @count_overlapping(done) == (old self).count_overlapping(done) - 1
+
+  _ = if range.start < done.start {
+    @ends.put(range.start, done.start)
+  } else {
+    @ends.remove(range.start)
+  }
+}
+
+fn KeySet.add(edit self, take range: KeyRange) {
+  proved require not range.is_empty()
+  proved require every key: List<u8> { not (@has(key) and range.has(key)) }
+  claim every key: List<u8> { @has(key) == ((old self).has(key) or (old range).has(key)) }
+  claim every other: KeyRange {
+    @count_overlapping(other)
+      == (old self).count_overlapping(other) + Int((old range).overlaps(other))
+  }
+
+  KeyRange { start, end } = take range
+  _ = @ends.put(start, end)
+}
+
+spec fn KeySet.count_overlapping(self, other: KeyRange) -> Int {
+  @ends.entries().count(entry => range_of(entry).overlaps(other))
 }

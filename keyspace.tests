@@ -1,10 +1,10 @@
 test "ranges may be reported in any order, and may overlap" {
   var keys = KeySet.all()
   keys.remove(KeyRange.between("g", "p"))
-  expect keys.ranges == [KeyRange.between("", "g"), KeyRange.starting_at("p")]
+  expect keys.ranges() == [KeyRange.between("", "g"), KeyRange.starting_at("p")]
   keys.remove(KeyRange.starting_at("m"))
   keys.remove(KeyRange.between("g", "p"))
-  expect keys.ranges == [KeyRange.between("", "g")]
+  expect keys.ranges() == [KeyRange.between("", "g")]
   keys.remove(KeyRange.between("", "h"))
   expect keys.is_empty()
 }
@@ -13,13 +13,13 @@ test "a gap of a single key is noticed" {
   var keys = KeySet.all()
   keys.remove(KeyRange.between("", "m"))
   keys.remove(KeyRange.starting_at(['m', 0]))
-  expect keys.ranges == [KeyRange.between("m", ['m', 0])]
+  expect keys.ranges() == [KeyRange.between("m", ['m', 0])]
 }
 
 test "an empty or backward range covers nothing" {
   var keys = KeySet.all()
   keys.remove(KeyRange.between("m", each("m", "a", "")))
-  expect keys.ranges == [KeyRange.all()]
+  expect keys.ranges() == [KeyRange.all()]
 }
 
 // With so few bounds, generated ranges often touch and overlap.
@@ -37,7 +37,7 @@ test "the keys left are those that no report covered" (reports: List<(Bound, Bou
     keys.remove(done)
     for key in Int(start)..Int(end else 9) { is_left[key] = false }
     for key in 0..9 {
-      expect keys.ranges.count(range => range.has([u8(key)])) == Int(is_left[key])
+      expect keys.ranges().count(range => range.has([u8(key)])) == Int(is_left[key])
     }
   }
 }
@@ -83,14 +83,14 @@ test "a saved set whose range has lost a field is refused, or has no fewer keys 
   for (start, end) in reports { keys.remove(KeyRange.between([start], [end])) }
   expect json.decode<KeySet>(json.encode(keys)) == keys
 
-  for at in 0..keys.ranges.size {
+  for at in 0..keys.ranges().size {
     for field in ["start", "end"] {
-      var ranges = keys.ranges.map(range => json.decode<json.Tree>(json.encode(range)))
+      var ranges = keys.ranges().map(range => json.decode<json.Tree>(json.encode(range)))
       _ = ranges[at].remove(field)
       restored = json.try_decode<KeySet>(json.object().put("ranges", ranges).finish()) else continue
       for key in 0..9 {
-        if keys.ranges.any(range => range.has([u8(key)])) {
-          expect restored.ranges.any(range => range.has([u8(key)]))
+        if keys.ranges().any(range => range.has([u8(key)])) {
+          expect restored.ranges().any(range => range.has([u8(key)]))
         }
       }
     }

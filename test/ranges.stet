@@ -1,6 +1,7 @@
 // Reports many ranges of keys for one job, and fails if that takes more than seconds. It mustn't
 // matter what order they come in, or how many other elements the job had to wait for.
 
+import json
 import random
 import staged { Change, Coordinator, Element, Job, KeyRange, Task }
 
@@ -19,6 +20,10 @@ fn main() {
   job = coordinator.jobs()[0]
   report(edit coordinator, job, evens, "the even ranges")
   if coordinator.remaining_keys(job).size != 500_001 { panic("each gap should be left") }
+  if json.decode<Coordinator>(json.encode(coordinator)) != coordinator {
+    panic("a save should keep each gap")
+  }
+
   report(edit coordinator, job, odds, "the odd ranges")
   expect_the_ends(coordinator, job, range_count)
 
