@@ -57,7 +57,7 @@ fn Coordinator.can_backfill(self, element: Str) -> Bool {
   @is_filling()
     and @unverified.get(element) is some(keys)
     and not keys.is_empty()
-    and not @plan.dependencies_of(element).any(dependency => @unverified.has(dependency))
+    and not @backfill_waits.is_waiting(element)
 }
 
 fn Coordinator.can_validate(self, element: Str) -> Bool {
@@ -71,7 +71,7 @@ fn Coordinator.can_purge(self, element: Str) -> Bool {
   @unpurged.has(element)
     and @stage(element) == :delete_only
     and @fleet.is_caught_up()
-    and not @plan.has_dependent(element, dependent => @unpurged.has(dependent))
+    and not @purge_waits.is_waiting(element)
 }
 
 // Returns the keys that a backfill or a purge has yet to cover, in order.
@@ -123,7 +123,10 @@ pub fn Coordinator.report_covered(edit self, job: Job, keys: KeyRange) fails Job
     :purge => {
       prove every other, _ in @unpurged { not @plan.dependencies_of(other).has(job.element) }
       @unpurged[job.element].remove(keys)
-      if @unpurged[job.element].is_empty() { _ = @unpurged.swap_remove(job.element) }
+      if @unpurged[job.element].is_empty() {
+        _ = @unpurged.swap_remove(job.element)
+        @purge_waits.release(@plan.dependencies_of(job.element), job.element)
+      }
     }
     :validate => fail :wrong_task(job)
   }
@@ -147,6 +150,7 @@ pub fn Coordinator.report_valid(edit self, job: Job) fails JobError {
   if not @is_open(job) { fail :not_open(job) }
   if job.task != :validate { fail :wrong_task(job) }
   _ = @unverified.swap_remove(job.element)
+  @backfill_waits.release(@plan.dependents_of(job.element), job.element)
 }
 
 fn all_keys_of(plan: Plan, role: Role) -> Map<Text, KeySet> {
@@ -159,6 +163,61 @@ fn all_keys_of(plan: Plan, role: Role) -> Map<Text, KeySet> {
   }
 
   pending
+}
+
+fn backfill_waits_of(plan: Plan, unverified: Map<Text, KeySet>) -> Waits {
+  claim are_backfill_waits(result, plan, unverified)
+
+  var waits = Waits.new()
+  for element, entry in plan.entries {
+    invariant every a: Text {
+      every b: Text {
+        waits.has(a, b)
+          == (not _rest.has(a) and plan.dependencies_of(a).has(b) and unverified.has(b))
+      }
+    }
+
+    waits.add([element], entry.depends_on.filter(dependency => unverified.has(dependency)))
+  }
+
+  waits
+}
+
+// A backfill waits for each of its dependencies that has yet to pass validation.
+spec fn are_backfill_waits(waits: Waits, plan: Plan, unverified: Map<Text, KeySet>) -> Bool {
+  every element: Text {
+    every other: Text {
+      waits.has(element, other)
+        == (plan.dependencies_of(element).has(other) and unverified.has(other))
+    }
+  }
+}
+
+fn purge_waits_of(plan: Plan, unpurged: Map<Text, KeySet>) -> Waits {
+  claim are_purge_waits(result, plan, unpurged)
+
+  var waits = Waits.new()
+  for element, _ in unpurged {
+    invariant every a: Text {
+      every b: Text {
+        waits.has(a, b) == (not _rest.has(b) and plan.dependencies_of(b).has(a) and unpurged.has(b))
+      }
+    }
+
+    waits.add(plan.dependencies_of(element), [element])
+  }
+
+  waits
+}
+
+// A purge waits for each of its dependents that has yet to be purged.
+spec fn are_purge_waits(waits: Waits, plan: Plan, unpurged: Map<Text, KeySet>) -> Bool {
+  every element: Text {
+    every other: Text {
+      waits.has(element, other)
+        == (plan.dependencies_of(other).has(element) and unpurged.has(other))
+    }
+  }
 }
 
 // Whether the element still has every key left to cover.

@@ -303,10 +303,6 @@ pub fn Plan.dependents_of(self, element: Str) -> List<Text> {
   if @dependents.get(element) is some(names) { names.keys() } else { [] }
 }
 
-pub fn Plan.has_dependent(self, element: Str, matches: fn(Str) -> Bool) -> Bool {
-  @dependents.get(element) is some(names) and names.any(name => matches(name))
-}
-
 pub fn Plan.role(self, element: Str) -> Role? { @entries.get(element)?.role }
 
 pub fn Plan.has_any(self, role: Role) -> Bool { @entries.any((_, entry) => entry.role == role) }

@@ -243,11 +243,14 @@ pub fn an_ended_run_changes_nothing(
   }
 
   before = copy coordinator
+  proof equals_itself(before)
   _ = make(edit coordinator, :leave(process, token))
   not make(edit coordinator, :report_version(process, token, version))
     and not make(edit coordinator, :renew(process, token, version, length))
     and coordinator == before
 }
+
+proof fn equals_itself(coordinator: Coordinator) { claim coordinator == coordinator }
 
 // Unless it leaves, a process is waited for until the time that's given reaches its deadline, and
 // for good if it has none. This starts from any coordinator, so it covers each deadline that a

@@ -100,7 +100,19 @@ fn Contents.restore(take self) -> Coordinator? {
     return none
   }
 
-  Coordinator { status, fleet, plan, phase, previous, unverified, unpurged }
+  backfill_waits = backfill_waits_of(plan, unverified)
+  purge_waits = purge_waits_of(plan, unpurged)
+  Coordinator {
+    status,
+    fleet,
+    plan,
+    phase,
+    previous,
+    unverified,
+    unpurged,
+    backfill_waits,
+    purge_waits,
+  }
 }
 
 // These three are claimed of every coordinator, so a restore has to test them.

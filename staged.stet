@@ -18,6 +18,7 @@ import ./leases
 import ./plans { Phase, Plan, Role }
 import ./stages
 import ./steps
+import ./waits { Waits }
 
 pub type Stage = stages.Stage
 pub type Version = fleet.Version
@@ -83,10 +84,15 @@ pub type Coordinator {
   unverified: Map<Text, KeySet>,
   // Each element that's on its way out and may still have data, and the keys left to purge.
   unpurged: Map<Text, KeySet>,
+  // These follow from the plan and the work that's left, so they aren't saved.
+  backfill_waits: Waits,
+  purge_waits: Waits,
 }
   claim phases_fit(@status, @fleet, @plan, @phase, @previous)
   claim backfills_fit(@status, @plan, @phase, @unverified)
   claim purges_fit(@status, @fleet, @plan, @phase, @previous, @unpurged)
+  claim are_backfill_waits(@backfill_waits, @plan, @unverified)
+  claim are_purge_waits(@purge_waits, @plan, @unpurged)
   // Each call leaves alone what isn't its business.
   claim every pub method except [begin] { identical(@plan, old @plan) }
   claim every pub method except [advance] { @version() == (old self).version() }
@@ -153,6 +159,8 @@ pub fn Coordinator.new(schema: [Element]) -> Coordinator fails PlanError {
     previous: phase,
     unverified: Map(),
     unpurged: Map(),
+    backfill_waits: Waits.new(),
+    purge_waits: Waits.new(),
   }
 }
 
@@ -216,6 +224,8 @@ pub fn Coordinator.begin(edit self, change: Change) fails PlanError | ChangeInPr
   @previous = @phase
   @unverified = all_keys_of(plan, :added)
   @unpurged = all_keys_of(plan, :dropped)
+  @backfill_waits = backfill_waits_of(plan, @unverified)
+  @purge_waits = purge_waits_of(plan, @unpurged)
   @plan = plan
 }
 

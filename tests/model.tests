@@ -327,7 +327,9 @@ fn call_both(edit real: Coordinator, edit model: Model, edit rng: random.Rng) {
     }
     76 => {
       save = rearranged(tree_of(real), members => rng.shuffle(edit members))
-      real = json.decode<Coordinator>(json.pretty(save.json()))
+      restored = json.decode<Coordinator>(json.pretty(save.json()))
+      expect restored == real
+      real = restored
     }
     77 => expect (real.roll_back() succeeds) == model.roll_back()
     100..=107 => {
