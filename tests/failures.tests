@@ -1,0 +1,58 @@
+// A failure counts until the next version is published, even once a rollback has begun.
+
+import staged { Cause, Change, Coordinator, Element, Job, KeyRange, Task, Violation }
+import ./helpers { add_index, finish_jobs, job_for, restored, with_email }
+
+fn at_version(version: Int, change: Change) -> Coordinator {
+  var coordinator = with_email()
+  coordinator.begin(change)
+  for next in 2..=version { expect coordinator.advance() == :published(next) }
+  coordinator
+}
+
+test "a second failure is accepted, and the first stays the cause" {
+  var coordinator = at_version(4, Change { add: add_index.add + [Element { name: "age" }] })
+  for job in coordinator.jobs() { coordinator.report_covered(job, KeyRange.all()) }
+  by_email = job_for(coordinator, :validate, "by_email")
+  age = job_for(coordinator, :validate, "age")
+
+  coordinator.report_invalid(by_email, "duplicate")
+  if each(false, true) { coordinator = restored(coordinator) }
+  before = copy coordinator
+  coordinator.report_invalid(age, "negative")
+  coordinator.report_invalid(by_email, "again")
+  cause = Cause.invalid(Violation { element: "by_email", details: "duplicate" })
+  expect coordinator == before and coordinator.status == :rolling_back(cause)
+
+  expect coordinator.report_valid(age) fails :not_open(_)
+  expect coordinator.report_invalid(job_for(coordinator, :validate, "email"), "") fails :not_open(_)
+  expect coordinator.report_invalid(job_for(coordinator, :purge, "age"), "") fails :wrong_task(_)
+
+  expect coordinator.advance() == :published(5)
+  for version in [4, 5] {
+    late = Job { task: :validate, element: "age", version }
+    expect coordinator.report_invalid(late, "negative") fails :not_open(_)
+  }
+
+  for version in 6..=7 {
+    finish_jobs(edit coordinator)
+    expect coordinator.advance() == :published(version)
+  }
+
+  expect coordinator.advance() == :finished and coordinator.status == :rolled_back(cause)
+  expect coordinator.schema() == [Element { name: "email" }]
+}
+
+test "a failure is accepted during a rollback that was asked for, which stays the cause" {
+  var coordinator = at_version(4, add_index)
+  coordinator.roll_back()
+  coordinator.report_invalid(job_for(coordinator, :backfill, "by_email"), "duplicate")
+  expect coordinator.status == :rolling_back(:requested)
+}
+
+test "a rollback doesn't let in a failure that comes before the backfill" {
+  var coordinator = at_version(3, add_index)
+  coordinator.roll_back()
+  job = job_for(coordinator, each(Task.backfill, :validate), "by_email")
+  expect coordinator.report_invalid(job, "duplicate") fails :not_open(_)
+}
