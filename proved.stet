@@ -216,6 +216,21 @@ pub fn no_token_is_given_twice(
   }
 }
 
+// A failure gets the same answer whatever came before it, until the next version is published.
+pub fn a_failure_counts_until_the_next_version(
+  take coordinator: Coordinator,
+  calls: [Call],
+  job: Job,
+) -> Bool {
+  claim result
+
+  var at_once = copy coordinator
+  counts = make(edit at_once, :report_invalid(job, ""))
+  version = coordinator.version()
+  for call in calls { _ = make(edit coordinator, call) }
+  coordinator.version() != version or make(edit coordinator, :report_invalid(job, "")) == counts
+}
+
 // Once a run of a process has left or been dropped, its leaves, reports and renewals change
 // nothing, whatever has happened since. This starts from any coordinator, so the run may have come
 // from a save.

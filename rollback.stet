@@ -24,11 +24,10 @@ pub fn Coordinator.report_invalid(edit self, job: Job, details: Str) fails JobEr
   claim succeeds
     == (job.task != :purge
       and job.version == @version()
-      and old @status is :applying
       and @starting_stage(job.element) == :absent
       and @stage(job.element) == :backfill)
-  claim if fails { identical(self, old self) }
-  claim if succeeds {
+  claim if fails or old @status is :rolling_back(_) { identical(self, old self) }
+  claim if succeeds and old @status is not :rolling_back(_) {
     @status is :rolling_back(:invalid(cause))
       and cause.element == job.element
       and cause.details == details

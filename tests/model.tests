@@ -184,9 +184,10 @@ fn Model.remaining_keys(self, job: Job) -> List<KeyRange> {
   if left.size == 2 { [KeyRange { start: [] }] } else { left.map(half => halves[half]) }
 }
 
-fn Model.is_checked(self, name: Text) -> Bool {
-  @added.has(name) and @stages[name] == backfill and not @is_reversed
-}
+// It makes no difference whether a rollback has begun.
+fn Model.can_fail(self, name: Text) -> Bool { @added.has(name) and @stages[name] == backfill }
+
+fn Model.is_checked(self, name: Text) -> Bool { @can_fail(name) and not @is_reversed }
 
 fn Model.needs_filling(self, name: Text) -> Bool { @is_checked(name) and not @valid.has(name) }
 
@@ -317,10 +318,9 @@ fn call_both(edit real: Coordinator, edit model: Model, edit rng: random.Rng) {
       if is_fair { model.valid.add(job.element) }
     }
     75 => {
-      is_fair =
-        job.task != :purge and job.version == model.version and model.is_checked(job.element)
+      is_fair = job.task != :purge and job.version == model.version and model.can_fail(job.element)
       expect (real.report_invalid(job, "bad") succeeds) == is_fair
-      if is_fair {
+      if is_fair and not model.is_reversed {
         expect model.roll_back()
         model.cause = :invalid(Violation { element: job.element, details: "bad" })
       }
