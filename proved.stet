@@ -227,7 +227,18 @@ pub fn a_failure_counts_until_the_next_version(
   var at_once = copy coordinator
   counts = make(edit at_once, :report_invalid(job, ""))
   version = coordinator.version()
-  for call in calls { _ = make(edit coordinator, call) }
+  for call in calls {
+    invariant coordinator.version() >= version
+    invariant coordinator.version() > version
+      or counts
+        == (job.task != :purge
+          and job.version == version
+          and coordinator.starting_stage(job.element) == :absent
+          and coordinator.stage(job.element) == :backfill)
+
+    _ = make(edit coordinator, call)
+  }
+
   coordinator.version() != version or make(edit coordinator, :report_invalid(job, "")) == counts
 }
 

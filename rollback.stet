@@ -18,7 +18,8 @@ RollbackError is Shown {
 }
 
 // Records that a backfill or a validation found bad data, and rolls the whole change back. This
-// counts even if another worker has finished the job, as long as its version is the latest.
+// counts even if another worker has finished the job, as long as its version is the latest. If a
+// rollback has already begun, it changes nothing.
 pub fn Coordinator.report_invalid(edit self, job: Job, details: Str) fails JobError {
   claim if (old self).is_open(job) and job.task != :purge { succeeds }
   claim succeeds
@@ -34,10 +35,11 @@ pub fn Coordinator.report_invalid(edit self, job: Job, details: Str) fails JobEr
   }
 
   if job.task == :purge { fail :wrong_task(job) }
-  if job.version != @version() or not @is_filling() or @plan.role(job.element) != :added {
+  if job.version != @version() or @phase != :filling_new or @plan.role(job.element) != :added {
     fail :not_open(job)
   }
 
+  if @status.is_reversed() { return }
   @turn_around(:invalid(Violation { element: job.element, details }))
 }
 
