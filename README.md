@@ -83,6 +83,47 @@ Keys are strings of bytes, and a job has to cover all of them: begin the first r
 leave the last one open with `KeyRange.starting_at(key)`. For unsigned numbers, use `n.be_bytes()`.
 In a JSON message, a range needs both its `start` and its `end`, and an open one says `"end":null`.
 
+## Replacing a field
+
+**A dependency is permanent.** While lower_email depends on email, email can't be dropped unless
+lower_email is too, and no change takes a dependency away. So declare one only if the element should
+never outlive its source, as an index shouldn't outlive its field. Leave it out if the new element
+is to take over from the old one, even though it's computed from it at first.
+
+```stet
+import local/staged { Change, Coordinator, Element, KeyRange }
+
+fn main() {
+  var coordinator = Coordinator.new([Element { name: "email" }])
+
+  // lower_email is filled in from email, but doesn't depend on it, since email is going.
+  coordinator.begin(Change { add: [Element { name: "lower_email" }], drop: ["email"] })
+
+  while coordinator.advance() is :published(version) {  // No process has joined, so none lags.
+    duties = coordinator.duties(version)
+    reads = duties.to_read.keys().join(" and ")
+    writes = duties.to_write.keys().join(" and ")
+    Console.print("version {version} reads {reads}, and writes {writes}")
+    while coordinator.jobs() is [job, ..] {
+      Console.print("  {job.task.name} {job.element}")
+      match job.task {
+        :backfill | :purge => coordinator.report_covered(job, KeyRange.all())
+        :validate => coordinator.report_valid(job)
+      }
+    }
+  }
+}
+```
+
+Version 4 reads only email, writes both, and backfills lower_email. Version 5 reads only
+lower_email. Your processes go on writing email until version 7, which purges it, and the change
+ends at version 8.
+
+This is safe without the dependency, because email stays public until lower_email has passed
+validation. But nothing then makes one backfill wait for another, so the source has to be public
+before the change begins. If you've already declared the dependency, add the new form again under
+another name, with none, and drop both of the old elements in that change.
+
 ## Leases
 
 A process that joins without a lease holds a change up until it reports or leaves. One that joins

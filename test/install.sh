@@ -50,6 +50,21 @@ grep -q by_age src/main.stet
 stet run src/main.stet > printed
 echo "version 7 reads email" | diff - printed
 
+example_under "Replacing a field" > src/main.stet
+stet run src/main.stet > printed
+diff - printed <<'END'
+version 2 reads email, and writes email
+version 3 reads email, and writes email and lower_email
+version 4 reads email, and writes email and lower_email
+  backfill lower_email
+  validate lower_email
+version 5 reads lower_email, and writes email and lower_email
+version 6 reads lower_email, and writes email and lower_email
+version 7 reads lower_email, and writes lower_email
+  purge email
+version 8 reads lower_email, and writes lower_email
+END
+
 example_under Leases > src/main.stet
 stet run src/main.stet > printed
 diff - printed <<'END'

@@ -1,0 +1,51 @@
+// Moving a field to a new form, and retiring the old one.
+
+import staged { Change, Coordinator, Dependency, Element }
+import ./helpers { finish_jobs, job_for, with_email }
+
+const independent = Element { name: "lower_email" }
+const dependent = Element { name: "lower_email", depends_on: ["email"] }
+
+fn apply(edit coordinator: Coordinator, change: Change) {
+  coordinator.begin(change)
+  while coordinator.advance() != :finished { finish_jobs(edit coordinator) }
+}
+
+test "one change replaces a field with one that doesn't depend on it" {
+  var coordinator = with_email()
+  coordinator.begin(Change { add: [independent], drop: ["email"] })
+  for version in 2..=4 { expect coordinator.advance() == :published(version) }
+  expect coordinator.duties(4).to_read.keys() == ["email"]
+  expect coordinator.duties(4).to_write.keys().sorted() == ["email", "lower_email"]
+  expect coordinator.jobs() == [job_for(coordinator, :backfill, "lower_email")]
+
+  finish_jobs(edit coordinator)
+  expect coordinator.advance() == :published(5)
+  expect coordinator.duties(5).to_read.keys() == ["lower_email"]
+
+  for version in 6..=7 { expect coordinator.advance() == :published(version) }
+  expect coordinator.jobs() == [job_for(coordinator, :purge, "email")]
+  finish_jobs(edit coordinator)
+  expect coordinator.advance() == :published(8)
+  expect coordinator.advance() == :finished and coordinator.schema() == [independent]
+}
+
+test "a field can't be dropped from under one that depends on it, then or later" {
+  missing = Dependency { element: "lower_email", needs: "email" }
+  var coordinator = with_email()
+  expect coordinator.begin(Change { add: [dependent], drop: ["email"] }) fails :missing_dependency(
+    refused
+  ) and refused == missing
+
+  apply(edit coordinator, Change { add: [dependent] })
+  expect coordinator.begin(Change { drop: ["email"] }) fails :missing_dependency(later)
+    and later == missing
+}
+
+test "a field and its dependent can both be replaced by a third" {
+  var coordinator = with_email()
+  apply(edit coordinator, Change { add: [dependent] })
+  address = Element { name: "address" }
+  apply(edit coordinator, Change { add: [address], drop: ["email", "lower_email"] })
+  expect coordinator.schema() == [address]
+}
