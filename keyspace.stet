@@ -157,6 +157,7 @@ pub fn KeySet.ranges(self) -> List<KeyRange> {
 
 pub fn KeySet.remove(edit self, done: KeyRange) {
   claim every key: List<u8> { @has(key) == ((old self).has(key) and not done.has(key)) }
+  claim terminates
 
   if done.is_empty() { return }
   while @last_overlapping(done) is some(range) {
