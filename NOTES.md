@@ -1,12 +1,7 @@
 # Notes
 
 ## Open questions about the spec
-- Is it right that a shorter length waits for the deadline that a process already has? The ticket
-  for changing a length says that the deadline becomes the time plus the new length. But a process
-  that was told 300, and asks for 30 at time 10, would then be dropped at 40. If the answer is lost,
-  it writes until 300. That breaks rule 13, so in just that case the deadline stays, as the rules
-  for renewals below say. A crash can then hold a change up until the long deadline. To end a long
-  lease sooner, a process still has to leave and join again.
+None.
 
 ## Rules that must always hold
 A process that's dropped because its lease ran out counts as having left.

@@ -202,7 +202,9 @@ and its old length for now. The shorter length takes over at the first renewal w
 deadline, unless you've given another by then. So shorten leases one long length ahead of a change,
 and have each process time its renewals by the deadline that it's told.
 
-A build from before lengths could change refuses a save in which a shorter length is still waiting.
+**A delayed renewal may put an earlier, longer length back.** The length that counts is the one that
+arrived last, since the coordinator can't tell in what order they were sent. The deadline moves out
+to match, and later renewals use that length until you give the shorter one again.
 
 ## What your program has to do
 

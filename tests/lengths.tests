@@ -141,3 +141,15 @@ test "a renewal whose length has to wait is still a report" {
   expect coordinator.renew("w", w, 2, length: 30).deadline == Int.max_value()
   expect coordinator.advance() == :published(3)
 }
+
+test "a delayed renewal puts an earlier, longer length back" {
+  var (coordinator, w) = joined_at(0, length: 30)
+  wait_until(edit coordinator, 10)
+  expect coordinator.renew("w", w, 1, length: 20).deadline == 30
+
+  // w sent this one before it asked for 20.
+  wait_until(edit coordinator, 15)
+  expect coordinator.renew("w", w, 1, length: 300).deadline == 315
+  wait_until(edit coordinator, 20)
+  expect coordinator.renew("w", w, 1).deadline == 320
+}
