@@ -24,6 +24,9 @@ A process that's dropped because its lease ran out counts as having left.
 14. A leased process never lags behind a version for longer than its lease's length.
 15. A refused renewal changes nothing: not the length, the deadline or the process's version.
 16. A renewal that leaves a process lagging never gets it more time, whatever length it asks for.
+17. A save written from now on is refused, or restores just the coordinator that I saved.
+18. In whatever order ranges are reported, the keys left are just those that no report covered.
+19. Every build from before checksums refuses a save written from now on.
 
 ## Other rules
 - Only one change runs at a time. It's over when every process runs its last version, and `advance`
@@ -51,11 +54,11 @@ A process that's dropped because its lease ran out counts as having left.
 - A save from before leases restores at time 0, with no leases. It's refused if its `fleet` has an
   unknown field, since that may be the time or the leases under a wrong name.
 - A job lasts for one version. A report for one that's done, or from another version, is refused.
-  But `report_invalid` counts until the next version is published, even if the element had passed.
-  Once the switch is published it's refused, even from a worker that's still on the version before.
+  But `report_invalid` counts until the next version is published, even if the element had passed
+  or a rollback has begun. Then it's refused, even from a worker that's still on the version before.
 - An empty or backward range of keys is accepted, and covers nothing.
 - Every added element needs a validation report, even if there's nothing to check.
-- A dependency means "is computed from", as an index is from a column. The two may share a stage.
+- An element and one that it depends on may share a stage.
 - A removed element is purged over every key, or its data would show up in a later one of that name.
 - A drop passes through the backfill stage. That costs one version, and hands out no backfill job.
 - A rollback is refused once a new element is public or a dropped one is delete-only, since it would
@@ -68,5 +71,7 @@ A process that's dropped because its lease ran out counts as having left.
 - In JSON, a range, a change or an element with an unknown field is refused. A change or an element
   may leave out a list that's empty, so one that loses a list on the way is read as having none.
   Duties, the answer to a join or a renewal, and a saved coordinator need all their fields.
-- In a save, a range with no `end` is open, as earlier builds wrote it. A save lists the keys that
-  are left, so an `end` that's lost there can only ask for work again.
+- In an earlier build's save, a range with no `end` is open, as some wrote it. A save lists the keys
+  that are left, so an `end` that's lost there can only ask for work again.
+- The order of a save's fields isn't part of what it says. If they've been reordered, `schema` and
+  `jobs` may list the same things in another order.

@@ -64,7 +64,7 @@ purged before them. Other jobs can run at the same time.
 |-|-|
 | `Coordinator.new(schema)` | Starts at version 1, with the elements that are already public. |
 | `plan(change)` | Returns the steps that a change would take. Each can be printed. |
-| `begin(change)` | Begins a change. It refuses a cycle, a missing dependency or a clash of names. |
+| `begin(change)` | Begins a change. It refuses a cycle, a missing dependency or a clash of names. [A dependency is permanent.](#replacing-a-field) |
 | `advance()` | Returns `:published(version)`, `:waiting_for_processes`, `:waiting_for_jobs` or `:finished`. |
 | `status` | Says whether the change was applied or rolled back, and why. |
 | `version()`, `stage(element)`, `schema()` | Describe the latest version. |
@@ -76,7 +76,7 @@ purged before them. Other jobs can run at the same time.
 | `version_of(process)`, `lagging()` | Say where the processes are. |
 | `jobs()`, `is_open(job)`, `remaining_keys(job)` | Say what work can be done now. |
 | `report_covered(job, keys)` | Records part of a backfill or a purge, in any order. |
-| `report_valid(job)`, `report_invalid(job, details)` | Pass an element, or roll the whole change back. |
+| `report_valid(job)`, `report_invalid(job, details)` | Pass an element, or roll the whole change back. A failure is accepted until the next version is published, even if a rollback has begun. The first cause stays. |
 | `roll_back()` | Cancels the change, until a new element is public or an old one is delete-only. |
 
 Keys are strings of bytes, and a job has to cover all of them: begin the first range at `""`, and
@@ -206,6 +206,20 @@ and have each process time its renewals by the deadline that it's told.
 arrived last, since the coordinator can't tell in what order they were sent. The deadline moves out
 to match, and later renewals use that length until you give the shorter one again.
 
+## Saves
+
+`json.encode(coordinator)` writes a save, and `json.decode<Coordinator>(text)` restores it. Both
+take time in proportion to its size. A save holds a checksum, and is refused if any part of it has
+been lost or changed. It still restores if it's only indented, has its fields in another order, or
+is a field of a record of your own. The checksum catches accidents, and not forgery.
+
+**You can't go back to an earlier build.** Every build from before checksums refuses these saves,
+since it might restore one without its leases or tokens. Their saves still restore here. When you
+upgrade, Stet may ask whether your old data is read as it was, and `:same` is the answer.
+
+A record can't hold a `format.Flat<Coordinator>`. If yours did, read its old saves with
+`json.decode<Coordinator>`, which skips your own fields.
+
 ## What your program has to do
 
 - Have every process `join` before it touches the data, and follow its duties in each transaction.
@@ -268,7 +282,7 @@ reports at their word. A process that's dropped counts as having left.
   none is.
 - `jobs` lists just the open jobs, and `remaining_keys` just the keys that a job still needs, in
   order. An open backfill or purge always has some. A report for it takes away the keys in its
-  range, and no others.
+  range, and no others, in whatever order the reports come.
 - A new element is readable only if every key was reported as backfilled, it then passed validation,
   and it has been written ever since.
 - An element that has been written becomes absent only once every key has been reported as purged,
@@ -284,6 +298,8 @@ reports at their word. A process that's dropped counts as having left.
 - A failure that's reported for an open backfill or validation starts a rollback. Each version of a
   rollback takes every element one stage back, until it's where it started. A rollback keeps its
   cause, and can't be turned forward.
+- A failure gets the same answer until the next version is published, whatever calls come first. One
+  that's reported during a rollback changes nothing.
 - `roll_back` is refused only if no change is in progress, a new element is public, or an old one is
   no longer written.
 - `advance` waits for processes just when one is behind, and for jobs only while an element has yet
@@ -293,21 +309,24 @@ reports at their word. A process that's dropped counts as having left.
 
 - That a change is accepted, that its jobs open and that it finishes are only tested. So is the
   table of what a process does in each stage.
-- That a restore gives back the coordinator that you saved is only tested. So no rule is proved
-  across a restart, including the limit on how long a process from the save can lag.
-- A restored coordinator takes the save at its word. It's proved to count no backfill or purge as
-  done before the stage and the dependencies allow that job, and to let nobody read an element that
-  it counts as unfinished. But a damaged save can show work as done that never was, and the element
+- That a restore gives back the coordinator that you saved is only tested, and so is the checksum.
+  So no rule is proved across a restart, including the limit on how long a process from the save can
+  lag.
+- A restored coordinator is proved to count no backfill or purge as done before the stage and the
+  dependencies allow that job, and to let nobody read an element that it counts as unfinished. But a
+  damaged save from a build before checksums can show work as done that never was, and the element
   then becomes readable without it.
 
 ## What's checked at run time
 
+- A save has to match its checksum, which has 64 bits. An intact older save in place of the latest
+  goes unnoticed.
 - A restored coordinator has to have every field that all builds have saved, and its stages,
   processes, tokens, leases, dependencies and progress have to fit together. It's refused if it has
   lost the time, or all or part of one process's lease, or has a lease that belongs to no process,
-  is already over, or has more left than its length. Any damage after which the parts still fit
-  together goes unnoticed, such as:
-  - An older save in place of the latest.
+  is already over, or has more left than its length. That's all that is checked of a save from a
+  build before checksums. There, any damage after which the parts still fit together goes unnoticed,
+  such as:
   - The loss of a job that has opened, or of some of its keys. That backfill, validation or purge
     is then skipped.
   - The loss or renaming of an element that has no dependencies, no dependents and no work left.
@@ -324,7 +343,8 @@ reports at their word. A process that's dropped counts as having left.
   - The loss of those three and of both `tokens` and `next_token`. It's taken for the save of a
     build from before tokens, and its tokens start over too.
 - `plan` panics if the graph library fails to order a change that it found no cycle in, and
-  `advance` and the joins panic if version numbers or tokens run out.
+  `advance` and the joins panic if version numbers or tokens run out. Saving panics if the JSON that
+  it has just written can't be read for its checksum.
 
 ## What's only tested
 
@@ -337,12 +357,16 @@ reports at their word. A process that's dropped counts as having left.
 - JSON: that a coordinator is restored as it was saved, even by the first release, keeps the time
   and every deadline and length, and gives no token from before the save again. Also that a save or
   a message with a misnamed field is refused, that a range which has lost a field never counts as
-  more work done, and that a damaged save is refused or can be finished.
+  more work done, and that a damaged save from an earlier build is refused or can be finished.
+- That a save is refused once any one part of it is lost, renamed, repeated, moved or changed, and
+  is restored however it's laid out. test/builds.sh gives saves to five earlier builds, which have
+  to refuse them.
 - Size. test/large.stet adds and drops 100,000 elements, with 100,000 processes and as many ranges,
   in about two seconds. These take time with the square of their size: a chain of elements that
-  each depend on the next (6 s for 8,000), an add in which you call `advance` after every job (15 s
-  for 100,000 elements), and ranges that are reported in a random order (100 s for a million,
-  against 0.2 s from a thousand workers that each go in order).
+  each depend on the next (6 s for 8,000), and an add in which you call `advance` after every job
+  (15 s for 100,000 elements).
+  test/ranges.stet reports a million ranges for a job that waited for 100,000 other elements. That
+  takes 0.2 s in order, 0.5 s from two workers of which one is late, and 2.5 s in a random order.
   test/renewals.stet makes a million renewals among 100,000 leased processes, each after giving the
   time, in under a second, whether or not they change the length. `longest_wait` looks at each
   process that lags, and a save writes them all.
