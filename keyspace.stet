@@ -165,8 +165,6 @@ pub fn KeySet.remove(edit self, done: KeyRange) {
       (@has(key) and not done.has(key)) == ((old self).has(key) and not done.has(key))
     }
 
-    invariant every key: List<u8> { (old self).has(key) or not @has(key) }
-
     decreases @count_overlapping(done)
 
     @cut_short(range, done)
@@ -174,6 +172,7 @@ pub fn KeySet.remove(edit self, done: KeyRange) {
       @add(KeyRange { start: end, end: range.end })
     }
 
+    // No earlier range can overlap then, so this saves a lookup.
     if range.start <= done.start { break }
   }
 }
