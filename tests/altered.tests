@@ -2,7 +2,7 @@
 
 import json { Json }
 import staged { Coordinator, Element, Job, KeyRange }
-import ./copies { altered, rearranged, tree_of }
+import ./copies { altered, by_name, rearranged, tree_of }
 import ./helpers { add_index, catch_up, token }
 
 const backfill = Job { task: :backfill, element: "by_email", version: 4 }
@@ -71,11 +71,7 @@ test "a save with any one part lost or changed is refused, inside a program's ow
 
 test "a save is restored however it's laid out, and by each reader" {
   tree = tree_of(Server { name: "s", coordinator: mid_backfill() })
-  ordered = each(
-    tree,
-    rearranged(tree, members => members.sort_by(member => member.0[..])),
-    rearranged(tree, members => members.reverse()),
-  )
+  ordered = each(tree, by_name(tree), rearranged(tree, members => members.reverse()))
 
   outer = each(ordered.json(), json.pretty(ordered.json()))
   saved = json.parse(outer).at("coordinator").raw().json()

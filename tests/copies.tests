@@ -39,7 +39,7 @@ fn altered_objects(members: [(Text, Tree)]) -> List<List<(Text, Tree)>> {
 
     // Two fields may trade their values, as `current` and `behind` do when a process moves.
     for earlier in 0..at {
-      if members[earlier].1 == value { continue }
+      if by_name(members[earlier].1) == by_name(value) { continue }
       var traded = copy members
       traded[at].1 = members[earlier].1
       traded[earlier].1 = value
@@ -61,6 +61,10 @@ pub fn rearranged(tree: Tree, arrange: fn(edit List<(Text, Tree)>)) -> Tree {
     }
     else => tree
   }
+}
+
+pub fn by_name(tree: Tree) -> Tree {
+  rearranged(tree, members => members.sort_by(member => member.0[..]))
 }
 
 // Returns the value itself, and each one inside it.

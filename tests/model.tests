@@ -390,6 +390,12 @@ fn any_save(seed: u64) -> json.Tree {
   tree_of(real)
 }
 
+// In this save, `unverified` and `unpurged` differ only in the order of their fields.
+test "two fields that say the same aren't traded to make an altered copy" {
+  save = any_save(17667124017877108603)
+  for other in altered(save) { expect json.try_decode<Coordinator>(other.json()) is none }
+}
+
 test "whatever calls were made, a save with any one part lost or changed is refused" (seed: u64) {
   save = any_save(seed)
   expect json.try_decode<Coordinator>(save.json()) is not none
