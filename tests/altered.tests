@@ -3,7 +3,7 @@
 import json { Json }
 import staged { Coordinator, Element, Job, KeyRange }
 import ./copies { altered, by_name, rearranged, tree_of }
-import ./helpers { add_index, catch_up, token }
+import ./helpers { add_index, at_version, token }
 
 const backfill = Job { task: :backfill, element: "by_email", version: 4 }
 
@@ -12,12 +12,7 @@ fn mid_backfill() -> Coordinator {
   var coordinator = Coordinator.new([Element { name: "email" }, Element { name: "age" }])
   coordinator.leave("gone", coordinator.join("gone").token)
   _ = coordinator.join_with_lease("w", 30)
-  coordinator.begin(add_index)
-  for version in 2..=4 {
-    catch_up(edit coordinator)
-    expect coordinator.advance() == :published(version)
-  }
-
+  coordinator = at_version(coordinator, add_index, 4)
   coordinator.report_covered(backfill, KeyRange.between("", "m"))
   coordinator
 }

@@ -4,8 +4,8 @@ import staged {
   Token, Violation,
 }
 import ./helpers {
-  add_email, add_index, after_steps, catch_up, drop_fax, finish_jobs, job_for, replace_fax, schema,
-  token, unsealed, with_email,
+  add_email, add_index, at_version, catch_up, drop_fax, finish_jobs, job_for, replace_fax, schema,
+  token, unsealed, with_email, with_fax,
 }
 
 test "a process that joins is told to use the whole schema" {
@@ -29,7 +29,7 @@ test "a change can be planned without beginning it" {
 }
 
 test "the next version waits for the slowest process, or for it to leave" {
-  var coordinator = after_steps(add_email, 1)
+  var coordinator = at_version(with_fax(), add_email, 2)
   coordinator.report_version("ann", token(coordinator, "ann"), 2)
   expect coordinator.advance() == :waiting_for_processes and coordinator.lagging() == ["bo"]
   expect coordinator.duties(2).to_delete.has("email")
@@ -41,7 +41,7 @@ test "the next version waits for the slowest process, or for it to leave" {
 }
 
 test "a process that's behind gets the duties of its own version" {
-  coordinator = after_steps(drop_fax, 1)
+  coordinator = at_version(with_fax(), drop_fax, 2)
   all = Set<Text>.of(["fax", "by_fax"])
   expect coordinator.duties(1) == Duties { version: 1, to_read: all, to_write: all, to_delete: all }
   expect coordinator.duties(2)
@@ -49,7 +49,7 @@ test "a process that's behind gets the duties of its own version" {
 }
 
 test "only a process that's behind is lagging, during a rollback too" {
-  var coordinator = after_steps(add_email, 2)
+  var coordinator = at_version(with_fax(), add_email, 3)
   coordinator.report_version("ann", token(coordinator, "ann"), 3)
   coordinator.roll_back()
   expect coordinator.lagging() == ["bo"]
@@ -57,8 +57,18 @@ test "only a process that's behind is lagging, during a rollback too" {
   expect coordinator.lagging().is_empty()
 }
 
+test "a change has jobs only at the versions that backfill or purge" {
+  (change, last, versions_with_jobs): (Change, Int, List<Int>) =
+    each((add_email, 5, [4]), (drop_fax, 5, [4]), (replace_fax, 8, [4, 7]))
+  for version in 1..=last {
+    var coordinator = at_version(with_fax(), change, version)
+    catch_up(edit coordinator)
+    expect coordinator.jobs().is_empty() != versions_with_jobs.has(version)
+  }
+}
+
 test "a backfill can't be started or reported before every process writes the element" {
-  var coordinator = after_steps(add_email, each(0..=2))
+  var coordinator = at_version(with_fax(), add_email, each(1..=3))
   expect coordinator.jobs().is_empty()
   expect coordinator.report_covered(
     job_for(coordinator, :backfill, "email"),
@@ -67,7 +77,7 @@ test "a backfill can't be started or reported before every process writes the el
 }
 
 test "an element is public only after every key is backfilled and it's validated" {
-  var coordinator = after_steps(add_email, 3)
+  var coordinator = at_version(with_fax(), add_email, 4)
   catch_up(edit coordinator)
   backfill = job_for(coordinator, :backfill, "email")
   validate = job_for(coordinator, :validate, "email")
@@ -93,7 +103,7 @@ test "an element is public only after every key is backfilled and it's validated
 }
 
 test "a purge waits until no process writes the element, and dependents go first" {
-  var coordinator = after_steps(drop_fax, 3)
+  var coordinator = at_version(with_fax(), drop_fax, 4)
   coordinator.report_version("ann", token(coordinator, "ann"), 4)
   expect coordinator.stage("fax") == :delete_only and coordinator.jobs().is_empty()
 
@@ -110,7 +120,12 @@ test "a purge waits until no process writes the element, and dependents go first
 
 test "a purge asks only for the keys that haven't been reported, in a rollback too" {
   is_rollback = each(false, true)
-  var coordinator = if is_rollback { after_steps(add_email, 1) } else { after_steps(drop_fax, 3) }
+  var coordinator = if is_rollback {
+    at_version(with_fax(), add_email, 2)
+  } else {
+    at_version(with_fax(), drop_fax, 4)
+  }
+
   if is_rollback { coordinator.roll_back() }
   catch_up(edit coordinator)
 
@@ -121,7 +136,7 @@ test "a purge asks only for the keys that haven't been reported, in a rollback t
 }
 
 test "the next change waits until every process has finished the last" {
-  var coordinator = after_steps(add_email, 4)
+  var coordinator = at_version(with_fax(), add_email, 5)
   expect coordinator.advance() == :waiting_for_processes
   expect coordinator.begin(drop_fax) fails ChangeInProgress {}
 
@@ -133,7 +148,7 @@ test "the next change waits until every process has finished the last" {
 }
 
 test "an empty change finishes without a new version" {
-  var coordinator = after_steps(Change {}, 0)
+  var coordinator = at_version(with_fax(), Change {}, 1)
   expect coordinator.advance() == :finished and coordinator.version() == 1
 }
 
@@ -150,7 +165,7 @@ fn stages_ahead(edit coordinator: Coordinator, element: Str) -> List<Stage> {
 }
 
 test "a failed validation takes the whole change back through its stages" {
-  var coordinator = after_steps(replace_fax, 3)
+  var coordinator = at_version(with_fax(), replace_fax, 4)
   coordinator.report_covered(job_for(coordinator, :backfill, "email"), KeyRange.all())
   coordinator.report_invalid(job_for(coordinator, :validate, "email"), "row 7 has no @")
   cause = Cause.invalid(Violation { element: "email", details: "row 7 has no @" })
@@ -163,7 +178,7 @@ test "a failed validation takes the whole change back through its stages" {
 }
 
 test "a failure counts even after another worker has passed the element" {
-  var coordinator = after_steps(add_email, 3)
+  var coordinator = at_version(with_fax(), add_email, 4)
   job = job_for(coordinator, each(Task.backfill, :validate), "email")
   finish_jobs(edit coordinator)
   coordinator.report_invalid(job, "two rows share an address")
@@ -171,14 +186,14 @@ test "a failure counts even after another worker has passed the element" {
 }
 
 test "only a job that checks a new element can fail a change" {
-  var coordinator = after_steps(replace_fax, 3)
+  var coordinator = at_version(with_fax(), replace_fax, 4)
   expect coordinator.report_invalid(job_for(coordinator, :validate, "fax"), "") fails :not_open(_)
   expect coordinator.report_invalid(job_for(coordinator, :purge, "email"), "") fails :wrong_task(_)
   expect coordinator.status == :applying
 }
 
 test "a rollback purges what was written before the element is forgotten" {
-  var coordinator = after_steps(add_email, 2)
+  var coordinator = at_version(with_fax(), add_email, 3)
   coordinator.roll_back()
   catch_up(edit coordinator)
   expect coordinator.advance() == :published(4)
@@ -189,46 +204,44 @@ test "a rollback purges what was written before the element is forgotten" {
 }
 
 test "a drop can be rolled back while the element is still written" {
-  var coordinator = after_steps(drop_fax, 2)
+  var coordinator = at_version(with_fax(), drop_fax, 3)
   coordinator.roll_back()
   expect stages_ahead(edit coordinator, "fax") == [:backfill, :public]
   expect coordinator.status == :rolled_back(:requested)
 }
 
 test "a change that has published nothing is rolled back at once" {
-  var coordinator = after_steps(each(add_email, drop_fax, replace_fax), 0)
+  var coordinator = at_version(with_fax(), each(add_email, drop_fax, replace_fax), 1)
   coordinator.roll_back()
   expect coordinator.advance() == :finished and coordinator.version() == 1
   expect coordinator.roll_back() fails :no_change_in_progress
 }
 
 test "a rollback that would lose data is refused" {
-  var coordinator =
-    each(after_steps(drop_fax, 3), after_steps(add_email, 4), after_steps(replace_fax, 4))
+  var coordinator = each(
+    at_version(with_fax(), drop_fax, 4),
+    at_version(with_fax(), add_email, 5),
+    at_version(with_fax(), replace_fax, 5),
+  )
   expect coordinator.roll_back() fails :too_late
   expect coordinator.status == :applying
 }
 
 test "a second attempt gets no credit for the first one's work" {
-  var coordinator = after_steps(add_email, 3)
+  var coordinator = at_version(with_fax(), add_email, 4)
   old_job = job_for(coordinator, :backfill, "email")
   coordinator.report_covered(old_job, KeyRange.between("", "m"))
   coordinator.roll_back()
   _ = stages_ahead(edit coordinator, "email")
 
-  coordinator.begin(add_email)
-  for _ in 0..3 {
-    catch_up(edit coordinator)
-    _ = coordinator.advance()
-  }
-
+  coordinator = at_version(coordinator, add_email, 10)
   expect coordinator.report_covered(old_job, KeyRange.all()) fails :not_open(_)
   expect coordinator.report_invalid(old_job, "late") fails :not_open(_)
   expect coordinator.remaining_keys(job_for(coordinator, :backfill, "email")) == [KeyRange.all()]
 }
 
 test "a coordinator that's restored carries on in the middle of a backfill" {
-  var coordinator = after_steps(replace_fax, 3)
+  var coordinator = at_version(with_fax(), replace_fax, 4)
   job = job_for(coordinator, :backfill, "email")
   coordinator.report_covered(job, KeyRange.between("", [0xff, 0]))
 
@@ -239,7 +252,7 @@ test "a coordinator that's restored carries on in the middle of a backfill" {
 }
 
 test "an earlier build's save that has skipped a stage or a backfill is refused" {
-  saved = unsealed(after_steps(add_email, 3))
+  saved = unsealed(at_version(with_fax(), add_email, 4))
   (from, to) = each(
     (`"previous":"writing_new"`, `"previous":"unchanged"`),
     (`"phase":"filling_new","previous":"writing_new"`, `"phase":"switched","previous":"switched"`),
@@ -249,15 +262,13 @@ test "an earlier build's save that has skipped a stage or a backfill is refused"
 }
 
 test "duties, jobs and ranges can be sent to another process" {
-  coordinator = after_steps(add_email, 3)
+  coordinator = at_version(with_fax(), add_email, 4)
   message = (coordinator.duties(4), coordinator.jobs(), KeyRange.between("", ""), add_email)
   expect json.decode<(Duties, List<Job>, KeyRange, Change)>(json.encode(message)) == message
 }
 
 test "a report that has lost its end doesn't finish a backfill" {
-  var coordinator = with_email()
-  coordinator.begin(add_index)
-  for version in 2..=4 { expect coordinator.advance() == :published(version) }
+  var coordinator = at_version(with_email(), add_index, 4)
   backfill = job_for(coordinator, :backfill, "by_email")
   expect json.try_decode<KeyRange>(`{"start":""}`) is none
   expect json.encode(coordinator.remaining_keys(backfill)) == `[{"start":"","end":null}]`
@@ -279,7 +290,7 @@ test "a token is sent as a whole number, alone or with the first duties" {
 }
 
 test "duties, a job or a change with a misnamed field is refused" {
-  coordinator = after_steps(replace_fax, 3)
+  coordinator = at_version(with_fax(), replace_fax, 4)
   sent = json.encode((coordinator.duties(4), coordinator.jobs(), replace_fax))
   fields = "version to_read to_write to_delete task element add drop name depends_on"
   misnamed = sent.replace("\"{each(fields.words().list())}\":", `"other":`)
@@ -317,7 +328,7 @@ test "a refused change says what was wrong" {
 }
 
 test "a refused process is told what was wrong" {
-  var coordinator = after_steps(add_email, 2)
+  var coordinator = at_version(with_fax(), add_email, 3)
   ann = token(coordinator, "ann")
   expect refusal(() => coordinator.join("bo")) == "process bo has already joined"
   expect refusal(() => coordinator.report_version("cy", ann, 3))
@@ -330,7 +341,7 @@ test "a refused process is told what was wrong" {
 }
 
 test "a refused lease says what was wrong" {
-  var coordinator = after_steps(add_email, 2)
+  var coordinator = at_version(with_fax(), add_email, 3)
   ann = token(coordinator, "ann")
   _ = coordinator.report_time(1)
   expect refusal(() => coordinator.join_with_lease("cy", 0))
@@ -342,7 +353,7 @@ test "a refused lease says what was wrong" {
 }
 
 test "a refused job says what was wrong" {
-  var coordinator = after_steps(add_email, 3)
+  var coordinator = at_version(with_fax(), add_email, 4)
   expect refusal(() => coordinator.remaining_keys(job_for(coordinator, :purge, "fax")))
     == "the job to purge fax at version 4 is over, or can't start yet"
 
@@ -352,7 +363,7 @@ test "a refused job says what was wrong" {
 }
 
 test "a call at the wrong time says what was wrong" {
-  var idle = Coordinator.new(schema), switched = after_steps(add_email, 4)
+  var idle = Coordinator.new(schema), switched = at_version(with_fax(), add_email, 5)
   expect refusal(() => idle.roll_back()) == "there's no change in progress to roll back"
   expect refusal(() => switched.roll_back())
     == "the change has gone too far to roll back without losing data"

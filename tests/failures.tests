@@ -1,17 +1,11 @@
 // A failure counts until the next version is published, even once a rollback has begun.
 
-import staged { Cause, Change, Coordinator, Element, Job, KeyRange, Task, Violation }
-import ./helpers { add_index, finish_jobs, job_for, restored, with_email }
-
-fn at_version(version: Int, change: Change) -> Coordinator {
-  var coordinator = with_email()
-  coordinator.begin(change)
-  for next in 2..=version { expect coordinator.advance() == :published(next) }
-  coordinator
-}
+import staged { Cause, Change, Element, Job, KeyRange, Task, Violation }
+import ./helpers { add_index, advance_to, at_version, job_for, restored, with_email }
 
 test "a second failure is accepted, and the first stays the cause" {
-  var coordinator = at_version(4, Change { add: add_index.add + [Element { name: "age" }] })
+  var coordinator =
+    at_version(with_email(), Change { add: add_index.add + [Element { name: "age" }] }, 4)
   for job in coordinator.jobs() { coordinator.report_covered(job, KeyRange.all()) }
   by_email = job_for(coordinator, :validate, "by_email")
   age = job_for(coordinator, :validate, "age")
@@ -34,24 +28,20 @@ test "a second failure is accepted, and the first stays the cause" {
     expect coordinator.report_invalid(late, "negative") fails :not_open(_)
   }
 
-  for version in 6..=7 {
-    finish_jobs(edit coordinator)
-    expect coordinator.advance() == :published(version)
-  }
-
+  advance_to(edit coordinator, 7)
   expect coordinator.advance() == :finished and coordinator.status == :rolled_back(cause)
   expect coordinator.schema() == [Element { name: "email" }]
 }
 
 test "a failure is accepted during a rollback that was asked for, which stays the cause" {
-  var coordinator = at_version(4, add_index)
+  var coordinator = at_version(with_email(), add_index, 4)
   coordinator.roll_back()
   coordinator.report_invalid(job_for(coordinator, :backfill, "by_email"), "duplicate")
   expect coordinator.status == :rolling_back(:requested)
 }
 
 test "a rollback doesn't let in a failure that comes before the backfill" {
-  var coordinator = at_version(3, add_index)
+  var coordinator = at_version(with_email(), add_index, 3)
   coordinator.roll_back()
   job = job_for(coordinator, each(Task.backfill, :validate), "by_email")
   expect coordinator.report_invalid(job, "duplicate") fails :not_open(_)

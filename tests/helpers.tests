@@ -16,19 +16,42 @@ pub const drop_fax = Change { drop: ["fax", "by_fax"] }
 
 pub const replace_fax = Change { add: add_email.add, drop: drop_fax.drop }
 
-// Ann and Bo are running, and the change has published this many versions. Nobody has reported the
-// last of them.
-pub fn after_steps(change: Change, count: Int) -> Coordinator {
+// The schema is fax and its index, and Ann and Bo are running.
+pub fn with_fax() -> Coordinator {
   var coordinator = Coordinator.new(schema)
   for process in ["ann", "bo"] { _ = coordinator.join(process) }
+  coordinator
+}
+
+// The schema is email, and nobody has joined.
+pub fn with_email() -> Coordinator { Coordinator.new([Element { name: "email" }]) }
+
+// At this time, w joins with a lease of this length. Returns its token too.
+pub fn joined_at(time: Int, length: Int) -> (Coordinator, Token) {
+  var coordinator = with_email()
+  _ = coordinator.report_time(time)
+  w = coordinator.join_with_lease("w", length).token
+  (coordinator, w)
+}
+
+pub const add_index = Change { add: [Element { name: "by_email", depends_on: ["email"] }] }
+
+// Begins the change, and takes it as far as this version, which nobody has reported yet.
+pub fn at_version(take coordinator: Coordinator, change: Change, version: Int) -> Coordinator {
   coordinator.begin(change)
-  for _ in 0..count {
+  advance_to(edit coordinator, version)
+  coordinator
+}
+
+// Publishes each version up to this one, with the reports and the jobs that it waits for.
+pub fn advance_to(edit coordinator: Coordinator, version: Int) {
+  for next in coordinator.version() + 1..=version {
     catch_up(edit coordinator)
     finish_jobs(edit coordinator)
-    expect coordinator.advance() is :published(_)
+    expect coordinator.advance() == :published(next)
   }
 
-  coordinator
+  expect coordinator.version() == version
 }
 
 pub fn token(coordinator: Coordinator, process: Str) -> Token {
@@ -63,8 +86,3 @@ pub fn unsealed(coordinator: Coordinator) -> Text {
   contents = json.parse(json.encode(coordinator)).at("sealed").at("contents").raw()
   contents.text().replace(`"previous_phase":`, `"previous":`)
 }
-
-// The schema is email, and this change adds an index on it.
-pub fn with_email() -> Coordinator { Coordinator.new([Element { name: "email" }]) }
-
-pub const add_index = Change { add: [Element { name: "by_email", depends_on: ["email"] }] }

@@ -5,7 +5,7 @@ import staged {
   Change, Coordinator, Expired, Job, JoinedWithLease, KeyRange, LeaseError, ProcessError, Renewed,
   Token,
 }
-import ./helpers { add_index, restored, with_email }
+import ./helpers { add_index, at_version, joined_at, restored, with_email }
 
 test "a process is dropped at its deadline, even with no change in progress" {
   var coordinator = with_email()
@@ -139,8 +139,7 @@ test "time never drops a process that has no lease" {
   }
 
   d = coordinator.join("d").token
-  coordinator.begin(add_index)
-  expect coordinator.advance() == :published(2)
+  coordinator = at_version(coordinator, add_index, 2)
   expect coordinator.longest_wait() == :lagging_without_lease
   expect coordinator.report_time(1000).map(expired => expired.process) == ["c", "a", "b"]
   expect coordinator.deadline_of("d") is none
@@ -157,8 +156,7 @@ test "the wait is for the last deadline of those that lag, and of no others" {
     _ = coordinator.join_with_lease(process, length)
   }
 
-  coordinator.begin(add_index)
-  expect coordinator.advance() == :published(2)
+  coordinator = at_version(coordinator, add_index, 2)
   _ = coordinator.join_with_lease("later", 50)
   _ = coordinator.join("unleased")
   expect coordinator.longest_wait() == :over_by(9)
@@ -182,22 +180,10 @@ test "the answer to a renewal can be sent, but not without one of its fields" {
   expect json.try_decode<Renewed>(sent.replace(each("deadline", "version"), "other")) is none
 }
 
-// At time 0, w joins with a lease of 10. It renews with each version up to this one.
-fn renewing_through(change: Change, last: Int) -> (Coordinator, Token) {
-  var coordinator = with_email()
-  w = coordinator.join_with_lease("w", 10).token
-  coordinator.begin(change)
-  for version in 2..=last {
-    expect coordinator.advance() == :published(version)
-    expect coordinator.renew("w", w, version).deadline == 10
-  }
-
-  (coordinator, w)
-}
-
 test "a purge opens when the last process that writes the element runs out" {
-  (renewed, w) = renewing_through(Change { drop: ["email"] }, 3)
-  var coordinator = renewed
+  var (coordinator, w) = joined_at(0, length: 10)
+  coordinator = at_version(coordinator, Change { drop: ["email"] }, 3)
+  expect coordinator.renew("w", w, 3).deadline == 10
   expect coordinator.advance() == :published(4) and coordinator.jobs().is_empty()
   expect coordinator.report_time(9).is_empty() and coordinator.jobs().is_empty()
 
@@ -207,8 +193,9 @@ test "a purge opens when the last process that writes the element runs out" {
 }
 
 test "work that a dropped process reported still counts" {
-  (renewed, w) = renewing_through(add_index, 4)
-  var coordinator = renewed
+  var (coordinator, w) = joined_at(0, length: 10)
+  coordinator = at_version(coordinator, add_index, 4)
+  expect coordinator.renew("w", w, 4).deadline == 10
   backfill = Job { task: :backfill, element: "by_email", version: 4 }
   coordinator.report_covered(backfill, KeyRange.between("", "m"))
   expect coordinator.report_time(10) == [Expired { process: "w", token: w }]

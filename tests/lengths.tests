@@ -2,24 +2,11 @@
 
 import json
 import staged { Coordinator, Expired, LeaseError, ProcessError, Renewed, Token }
-import ./helpers { add_index, restored, with_email }
-
-// At this time, w joins with a lease of this length. Returns its token too.
-fn joined_at(time: Int, length: Int) -> (Coordinator, Token) {
-  var coordinator = with_email()
-  _ = coordinator.report_time(time)
-  w = coordinator.join_with_lease("w", length).token
-  (coordinator, w)
-}
+import ./helpers { add_index, at_version, joined_at, restored, with_email }
 
 // Gives a time that has to drop nobody.
 fn wait_until(edit coordinator: Coordinator, time: Int) {
   expect coordinator.report_time(time).is_empty()
-}
-
-fn publish_version_2(edit coordinator: Coordinator) {
-  coordinator.begin(add_index)
-  expect coordinator.advance() == :published(2)
 }
 
 test "a longer length counts for later renewals too, and the process keeps its token" {
@@ -42,7 +29,7 @@ test "with a shorter length, a crash holds a change up less" {
   wait_until(edit coordinator, 300)
   expect coordinator.renew("w", w, 1).deadline == 330
 
-  publish_version_2(edit coordinator)
+  coordinator = at_version(coordinator, add_index, 2)
   expect coordinator.longest_wait() == :over_by(330)
   expect coordinator.report_time(330) == [Expired { process: "w", token: w }]
   expect coordinator.advance() == :published(3)
@@ -50,7 +37,7 @@ test "with a shorter length, a crash holds a change up less" {
 
 test "a length that comes with the version before is forgotten" {
   var (coordinator, w) = joined_at(100, length: 30)
-  publish_version_2(edit coordinator)
+  coordinator = at_version(coordinator, add_index, 2)
   wait_until(edit coordinator, 110)
   length = each(300, 1, Int.max_value())
   expect coordinator.renew("w", w, 1, length) == Renewed { deadline: 130, version: 2 }
@@ -66,7 +53,7 @@ test "a length that comes with the version before is forgotten" {
 test "a refused renewal changes nothing" {
   var (coordinator, w) = joined_at(100, length: 30)
   d = coordinator.join("d").token
-  publish_version_2(edit coordinator)
+  coordinator = at_version(coordinator, add_index, 2)
   before = json.encode(coordinator)
   expect coordinator.renew("w", w, 2, length: 0) fails LeaseError.too_short(0)
   expect coordinator.renew("w", w, 2, length: -1) fails LeaseError.too_short(-1)
@@ -110,7 +97,7 @@ fn shortened_early() -> (Coordinator, Token) {
 test "a shorter length doesn't take back a deadline that the process was told" {
   var (coordinator, w) = shortened_early()
   if each(false, true) { coordinator = restored(coordinator) }
-  publish_version_2(edit coordinator)
+  coordinator = at_version(coordinator, add_index, 2)
   expect coordinator.longest_wait() == :over_by(300)
   wait_until(edit coordinator, 299)
   expect coordinator.advance() == :waiting_for_processes
@@ -136,7 +123,7 @@ test "another length replaces one that's waiting" {
 
 test "a renewal whose length has to wait is still a report" {
   var (coordinator, w) = joined_at(0, length: Int.max_value())
-  publish_version_2(edit coordinator)
+  coordinator = at_version(coordinator, add_index, 2)
   wait_until(edit coordinator, 10)
   expect coordinator.renew("w", w, 2, length: 30).deadline == Int.max_value()
   expect coordinator.advance() == :published(3)

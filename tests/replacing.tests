@@ -1,7 +1,7 @@
 // Moving a field to a new form, and retiring the old one.
 
 import staged { Change, Coordinator, Dependency, Element }
-import ./helpers { finish_jobs, job_for, with_email }
+import ./helpers { advance_to, at_version, finish_jobs, job_for, with_email }
 
 const independent = Element { name: "lower_email" }
 const dependent = Element { name: "lower_email", depends_on: ["email"] }
@@ -12,21 +12,17 @@ fn apply(edit coordinator: Coordinator, change: Change) {
 }
 
 test "one change replaces a field with one that doesn't depend on it" {
-  var coordinator = with_email()
-  coordinator.begin(Change { add: [independent], drop: ["email"] })
-  for version in 2..=4 { expect coordinator.advance() == :published(version) }
+  var coordinator = at_version(with_email(), Change { add: [independent], drop: ["email"] }, 4)
   expect coordinator.duties(4).to_read.keys() == ["email"]
   expect coordinator.duties(4).to_write.keys().sorted() == ["email", "lower_email"]
   expect coordinator.jobs() == [job_for(coordinator, :backfill, "lower_email")]
 
-  finish_jobs(edit coordinator)
-  expect coordinator.advance() == :published(5)
+  advance_to(edit coordinator, 5)
   expect coordinator.duties(5).to_read.keys() == ["lower_email"]
 
-  for version in 6..=7 { expect coordinator.advance() == :published(version) }
+  advance_to(edit coordinator, 7)
   expect coordinator.jobs() == [job_for(coordinator, :purge, "email")]
-  finish_jobs(edit coordinator)
-  expect coordinator.advance() == :published(8)
+  advance_to(edit coordinator, 8)
   expect coordinator.advance() == :finished and coordinator.schema() == [independent]
 }
 

@@ -2,7 +2,7 @@
 
 import json
 import staged { Coordinator, KeyRange, Token }
-import ./helpers { add_index, catch_up, finish_jobs, job_for, token, with_email }
+import ./helpers { add_index, advance_to, at_version, job_for, token, with_email }
 
 test "a repeated leave doesn't drop the next run" {
   var coordinator = with_email()
@@ -13,8 +13,7 @@ test "a repeated leave doesn't drop the next run" {
   coordinator.leave("web-1", first)
   expect coordinator.version_of("web-1") == 1 and coordinator.token_of("web-1") == second
 
-  coordinator.begin(add_index)
-  expect coordinator.advance() == :published(2)
+  coordinator = at_version(coordinator, add_index, 2)
   expect coordinator.advance() == :waiting_for_processes and coordinator.lagging() == ["web-1"]
 }
 
@@ -24,8 +23,7 @@ test "an earlier run's report doesn't speak for the next run" {
   coordinator.leave("web-1", first)
   second = coordinator.join("web-1").token
   coordinator.leave("web-1", first)
-  coordinator.begin(add_index)
-  expect coordinator.advance() == :published(2)
+  coordinator = at_version(coordinator, add_index, 2)
 
   expect coordinator.report_version("web-1", first, 2) fails :wrong_token("web-1")
   expect coordinator.lagging() == ["web-1"]
@@ -40,8 +38,7 @@ test "a process that lags can be evicted, but only with its own token" {
   coordinator.leave("web-1", b)
   expect coordinator.token_of("web-1") == a and coordinator.token_of("web-2") == b
 
-  coordinator.begin(add_index)
-  expect coordinator.advance() == :published(2)
+  coordinator = at_version(coordinator, add_index, 2)
   coordinator.report_version("web-1", a, 2)
   expect coordinator.lagging() == ["web-2"] and coordinator.token_of("web-2") == b
   coordinator.leave("web-2", b)
@@ -82,11 +79,8 @@ test "each process in an earlier build's save gets a token that no later join gi
   coordinator.leave("web-2", b)
   expect coordinator.token_of("web-2") == joined.token
 
-  for version in 3..=4 {
-    expect coordinator.advance() == :published(version)
-    catch_up(edit coordinator)
-  }
-
+  expect coordinator.advance() == :published(3)
+  advance_to(edit coordinator, 4)
   expect coordinator.remaining_keys(job_for(coordinator, :backfill, "by_email")) == [KeyRange.all()]
 }
 
@@ -104,11 +98,6 @@ test "a second run keeps its token and its lease through an upgrade" {
   coordinator.leave("w", Token(1))
   expect coordinator.deadline_of("w") == 300 and coordinator.advance() == :waiting_for_processes
 
-  for version in 3..=5 {
-    catch_up(edit coordinator)
-    finish_jobs(edit coordinator)
-    expect coordinator.advance() == :published(version)
-  }
-
+  advance_to(edit coordinator, 5)
   expect coordinator.stage("by_email") == :public
 }

@@ -4,7 +4,7 @@
 import json { Json }
 import random
 import staged { Change, Coordinator, Job, KeyRange, Token }
-import ./helpers { add_email, after_steps, catch_up, drop_fax, replace_fax, unsealed }
+import ./helpers { add_email, at_version, catch_up, drop_fax, replace_fax, unsealed, with_fax }
 
 // The first release wrote this, in the middle of a backfill. Later ones have to go on reading it.
 const mid_backfill = `{"status":"applying",`
@@ -80,24 +80,24 @@ const all_keys = `{"ranges":[{"start":""}]}`
 const half_the_keys = `{"ranges":[{"start":"bQ=="}]}`
 const no_keys = `{"ranges":[]}`
 
-fn rolling_back(change: Change, steps: Int) -> Coordinator {
-  var coordinator = after_steps(change, steps)
+fn rolling_back(change: Change, version: Int) -> Coordinator {
+  var coordinator = at_version(with_fax(), change, version)
   coordinator.roll_back()
   coordinator
 }
 
 test "a save is refused if it has backfilled keys before the backfill could open" {
-  (steps, element) = each((0, "by_email"), (1, "by_email"), (2, "email"), (3, "by_email"))
+  (version, element) = each((1, "by_email"), (2, "by_email"), (3, "email"), (4, "by_email"))
   keys: Str? = each(some(half_the_keys), some(no_keys), none)
-  expect_refused(after_steps(add_email, steps), "unverified {element}", keys)
+  expect_refused(at_version(with_fax(), add_email, version), "unverified {element}", keys)
 }
 
 test "a save is refused if it has purged keys while a process may still write them" {
   (coordinator, element) = each(
-    (after_steps(drop_fax, 0), "by_fax"),
-    (after_steps(drop_fax, 3), "by_fax"),
-    (after_steps(replace_fax, 3), "by_fax"),
-    (rolling_back(add_email, 2), "by_email"),
+    (at_version(with_fax(), drop_fax, 1), "by_fax"),
+    (at_version(with_fax(), drop_fax, 4), "by_fax"),
+    (at_version(with_fax(), replace_fax, 4), "by_fax"),
+    (rolling_back(add_email, 3), "by_email"),
   )
 
   keys: Str? = each(some(half_the_keys), none)
@@ -105,12 +105,12 @@ test "a save is refused if it has purged keys while a process may still write th
 }
 
 test "a save is refused if its purges are out of order, never end, or were skipped" {
-  var purging = after_steps(drop_fax, 3)
+  var purging = at_version(with_fax(), drop_fax, 4)
   catch_up(edit purging)
   (coordinator, path, keys) = each(
     (purging, "unpurged fax", half_the_keys),
     (purging, "unpurged by_fax", no_keys),
-    (after_steps(drop_fax, 4), "unpurged by_fax", all_keys),
+    (at_version(with_fax(), drop_fax, 5), "unpurged by_fax", all_keys),
   )
 
   expect_refused(coordinator, path, keys)
@@ -118,10 +118,10 @@ test "a save is refused if its purges are out of order, never end, or were skipp
 
 test "a save is refused if those that are behind run a version that the change never left" {
   (coordinator, previous) = each(
-    (after_steps(add_email, 1), "writing_new"),
-    (after_steps(add_email, 3), "switched"),
-    (after_steps(add_email, 4), "switched"),
-    (rolling_back(add_email, 3), "switched"),
+    (at_version(with_fax(), add_email, 2), "writing_new"),
+    (at_version(with_fax(), add_email, 4), "switched"),
+    (at_version(with_fax(), add_email, 5), "switched"),
+    (rolling_back(add_email, 4), "switched"),
   )
 
   expect_refused(coordinator, "previous", json.quote(previous))
@@ -129,14 +129,18 @@ test "a save is refused if those that are behind run a version that the change n
 
 test "a save is refused if its elements depend on each other" {
   (change, first, second) = each((add_email, "email", "by_email"), (drop_fax, "fax", "by_fax"))
-  var save = json.decode<json.Tree>(unsealed(after_steps(change, 1)))
+  var save = json.decode<json.Tree>(unsealed(at_version(with_fax(), change, 2)))
   damage(edit save, "plan entries {first} depends_on", json.encode([second]))
   damage(edit save, "plan dependents {second}", json.encode([first]))
   expect json.try_decode<Coordinator>(save.json()) is none
 }
 
 test "a save is refused if it lists a dependent that has no such dependency" {
-  expect_refused(after_steps(drop_fax, 1), "plan dependents by_fax", each(`["fax"]`, `["by_fax"]`))
+  expect_refused(
+    at_version(with_fax(), drop_fax, 2),
+    "plan dependents by_fax",
+    each(`["fax"]`, `["by_fax"]`),
+  )
 }
 
 test "a save is refused if a token is lost, is shared, or would be given again" {
@@ -330,9 +334,9 @@ fn expect_to_finish(edit coordinator: Coordinator) {
 
 test "a damaged save is refused, or else its change ends and another can begin" (seed: u64) {
   var rng = random.new(seed)
-  for (change, step_count) in [(add_email, 4), (drop_fax, 4), (replace_fax, 7)] {
-    for steps in 0..=step_count {
-      var coordinator = after_steps(change, steps)
+  for (change, last) in [(add_email, 5), (drop_fax, 5), (replace_fax, 8)] {
+    for version in 1..=last {
+      var coordinator = at_version(with_fax(), change, version)
       if rng.below(3) == 0 {
         coordinator.roll_back() catch :too_late {}
       }
