@@ -1,11 +1,11 @@
 import json
 import staged {
-  Cause, Change, ChangeInProgress, Coordinator, Duties, Element, Job, Joined, KeyRange, Stage, Task,
-  Token, Violation,
+  Cause, Change, ChangeInProgress, Coordinator, Duties, Element, Job, Joined, KeyRange, Task, Token,
+  Violation,
 }
 import ./helpers {
-  add_email, add_index, at_version, catch_up, drop_fax, finish_jobs, job_for, replace_fax, schema,
-  token, unsealed, with_email, with_fax,
+  add_email, add_index, at_version, catch_up, drop_fax, finish_change, finish_jobs, job_for,
+  replace_fax, restored, schema, token, unsealed, with_email, with_fax,
 }
 
 test "a process that joins is told to use the whole schema" {
@@ -152,18 +152,6 @@ test "an empty change finishes without a new version" {
   expect coordinator.advance() == :finished and coordinator.version() == 1
 }
 
-// Finishes the change, and returns the stages that the element takes from here on.
-fn stages_ahead(edit coordinator: Coordinator, element: Str) -> List<Stage> {
-  var stages = List<Stage>()
-  while coordinator.is_busy() {
-    catch_up(edit coordinator)
-    finish_jobs(edit coordinator)
-    if coordinator.advance() is :published(_) { stages.push(coordinator.stage(element)) }
-  }
-
-  stages
-}
-
 test "a failed validation takes the whole change back through its stages" {
   var coordinator = at_version(with_fax(), replace_fax, 4)
   coordinator.report_covered(job_for(coordinator, :backfill, "email"), KeyRange.all())
@@ -172,7 +160,8 @@ test "a failed validation takes the whole change back through its stages" {
   expect coordinator.status == :rolling_back(cause) and coordinator.jobs().is_empty()
   expect coordinator.advance() == :waiting_for_processes
 
-  expect stages_ahead(edit coordinator, "by_email") == [:write_only, :delete_only, :absent]
+  expect finish_change(edit coordinator).map(each => each.stage("by_email"))
+    == [:write_only, :delete_only, :absent]
   expect coordinator.status == :rolled_back(cause) and coordinator.schema() == schema
   expect coordinator.version() == 7
 }
@@ -206,7 +195,7 @@ test "a rollback purges what was written before the element is forgotten" {
 test "a drop can be rolled back while the element is still written" {
   var coordinator = at_version(with_fax(), drop_fax, 3)
   coordinator.roll_back()
-  expect stages_ahead(edit coordinator, "fax") == [:backfill, :public]
+  expect finish_change(edit coordinator).map(each => each.stage("fax")) == [:backfill, :public]
   expect coordinator.status == :rolled_back(:requested)
 }
 
@@ -232,7 +221,7 @@ test "a second attempt gets no credit for the first one's work" {
   old_job = job_for(coordinator, :backfill, "email")
   coordinator.report_covered(old_job, KeyRange.between("", "m"))
   coordinator.roll_back()
-  _ = stages_ahead(edit coordinator, "email")
+  _ = finish_change(edit coordinator)
 
   coordinator = at_version(coordinator, add_email, 10)
   expect coordinator.report_covered(old_job, KeyRange.all()) fails :not_open(_)
@@ -245,10 +234,11 @@ test "a coordinator that's restored carries on in the middle of a backfill" {
   job = job_for(coordinator, :backfill, "email")
   coordinator.report_covered(job, KeyRange.between("", [0xff, 0]))
 
-  var restored = json.decode<Coordinator>(json.encode(coordinator))
-  expect restored.lagging() == ["ann", "bo"]
-  expect restored.remaining_keys(job) == [KeyRange.starting_at([0xff, 0])]
-  expect stages_ahead(edit restored, "fax") == [:backfill, :write_only, :delete_only, :absent]
+  coordinator = restored(coordinator)
+  expect coordinator.lagging() == ["ann", "bo"]
+  expect coordinator.remaining_keys(job) == [KeyRange.starting_at([0xff, 0])]
+  expect finish_change(edit coordinator).map(each => each.stage("fax"))
+    == [:backfill, :write_only, :delete_only, :absent]
 }
 
 test "an earlier build's save that has skipped a stage or a backfill is refused" {

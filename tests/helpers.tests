@@ -1,7 +1,7 @@
 // Two small schemas, changes to them, and ways to get partway through one.
 
 import json
-import staged { Change, Coordinator, Element, Job, KeyRange, Task, Token }
+import staged { Change, Coordinator, Element, Job, Task, Token }
 
 pub const schema: List<Element> = [
   Element { name: "fax" },
@@ -54,6 +54,19 @@ pub fn advance_to(edit coordinator: Coordinator, version: Int) {
   expect coordinator.version() == version
 }
 
+// Takes the change to its end, and returns the coordinator as each further version was published.
+pub fn finish_change(edit coordinator: Coordinator) -> List<Coordinator> {
+  var published = List<Coordinator>()
+  loop {
+    catch_up(edit coordinator)
+    finish_jobs(edit coordinator)
+    advance = coordinator.advance()
+    if advance == :finished { return published }
+    published.push(coordinator)
+    expect advance is :published(_) and published.size <= 7  // No change takes more.
+  }
+}
+
 pub fn token(coordinator: Coordinator, process: Str) -> Token {
   coordinator.token_of(process) else panic("{process} should have joined")
 }
@@ -64,12 +77,17 @@ pub fn catch_up(edit coordinator: Coordinator) {
   }
 }
 
+// Does just the work that's asked for, which has to be enough to close each job.
 pub fn finish_jobs(edit coordinator: Coordinator) {
   while coordinator.jobs() is [job, ..] {
     match job.task {
-      :backfill | :purge => coordinator.report_covered(job, KeyRange.all())
+      :backfill | :purge => for keys in coordinator.remaining_keys(job) {
+        coordinator.report_covered(job, keys)
+      }
       :validate => coordinator.report_valid(job)
     }
+
+    expect not coordinator.is_open(job)
   }
 }
 

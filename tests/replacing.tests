@@ -1,15 +1,10 @@
 // Moving a field to a new form, and retiring the old one.
 
-import staged { Change, Coordinator, Dependency, Element }
-import ./helpers { advance_to, at_version, finish_jobs, job_for, with_email }
+import staged { Change, Dependency, Element }
+import ./helpers { advance_to, at_version, finish_change, job_for, with_email }
 
 const independent = Element { name: "lower_email" }
 const dependent = Element { name: "lower_email", depends_on: ["email"] }
-
-fn apply(edit coordinator: Coordinator, change: Change) {
-  coordinator.begin(change)
-  while coordinator.advance() != :finished { finish_jobs(edit coordinator) }
-}
 
 test "one change replaces a field with one that doesn't depend on it" {
   var coordinator = at_version(with_email(), Change { add: [independent], drop: ["email"] }, 4)
@@ -33,15 +28,18 @@ test "a field can't be dropped from under one that depends on it, then or later"
     refused
   ) and refused == missing
 
-  apply(edit coordinator, Change { add: [dependent] })
+  coordinator.begin(Change { add: [dependent] })
+  _ = finish_change(edit coordinator)
   expect coordinator.begin(Change { drop: ["email"] }) fails :missing_dependency(later)
     and later == missing
 }
 
 test "a field and its dependent can both be replaced by a third" {
   var coordinator = with_email()
-  apply(edit coordinator, Change { add: [dependent] })
+  coordinator.begin(Change { add: [dependent] })
+  _ = finish_change(edit coordinator)
   address = Element { name: "address" }
-  apply(edit coordinator, Change { add: [address], drop: ["email", "lower_email"] })
+  coordinator.begin(Change { add: [address], drop: ["email", "lower_email"] })
+  _ = finish_change(edit coordinator)
   expect coordinator.schema() == [address]
 }

@@ -2,7 +2,7 @@
 
 import json
 import staged { Coordinator, KeyRange, Token }
-import ./helpers { add_index, advance_to, at_version, job_for, token, with_email }
+import ./helpers { add_index, advance_to, at_version, job_for, restored, token, with_email }
 
 test "a repeated leave doesn't drop the next run" {
   var coordinator = with_email()
@@ -52,7 +52,7 @@ test "a token isn't given again after a restore, even if nobody was joined" {
   coordinator.leave("web-1", first)
   expect coordinator.token_of("web-1") is none
 
-  coordinator = json.decode<Coordinator>(json.encode(coordinator))
+  coordinator = restored(coordinator)
   second = coordinator.join("web-1").token
   expect second != first
   coordinator.leave("web-1", first)

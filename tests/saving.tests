@@ -4,7 +4,9 @@
 import json { Json }
 import random
 import staged { Change, Coordinator, Job, KeyRange, Token }
-import ./helpers { add_email, at_version, catch_up, drop_fax, replace_fax, unsealed, with_fax }
+import ./helpers {
+  add_email, at_version, catch_up, drop_fax, finish_change, replace_fax, unsealed, with_fax,
+}
 
 // The first release wrote this, in the middle of a backfill. Later ones have to go on reading it.
 const mid_backfill = `{"status":"applying",`
@@ -313,25 +315,6 @@ fn damage_at_random(edit save: json.Tree, edit rng: random.Rng) {
   }
 }
 
-// Does just the work that's asked for, which has to be enough to end the change.
-fn expect_to_finish(edit coordinator: Coordinator) {
-  for _ in 0..20 {
-    catch_up(edit coordinator)
-    for job in coordinator.jobs() {
-      match job.task {
-        :backfill | :purge => for keys in coordinator.remaining_keys(job) {
-          coordinator.report_covered(job, keys)
-        }
-        :validate => coordinator.report_valid(job)
-      }
-    }
-
-    if coordinator.advance() == :finished { break }
-  }
-
-  expect coordinator.begin(Change {}) succeeds
-}
-
 test "a damaged save is refused, or else its change ends and another can begin" (seed: u64) {
   var rng = random.new(seed)
   for (change, last) in [(add_email, 5), (drop_fax, 5), (replace_fax, 8)] {
@@ -343,8 +326,9 @@ test "a damaged save is refused, or else its change ends and another can begin" 
 
       var save = json.decode<json.Tree>(unsealed(coordinator))
       for _ in 0..=rng.below(3) { damage_at_random(edit save, edit rng) }
-      var restored = json.try_decode<Coordinator>(save.json()) else continue
-      expect_to_finish(edit restored)
+      coordinator = json.try_decode<Coordinator>(save.json()) else continue
+      _ = finish_change(edit coordinator)
+      expect coordinator.begin(Change {}) succeeds
     }
   }
 }

@@ -1,9 +1,9 @@
 // Runs a small store whose processes follow their duties and nothing else, in a random order, while
 // changes come and go. It checks the data itself, and knows nothing of stages.
 
-import json
 import random
 import staged { Change, Coordinator, Duties, Element, Job, KeyRange, ProcessError, Token }
+import ./helpers { restored }
 
 const row_count = 4
 const field = Element { name: "field" }
@@ -126,9 +126,7 @@ fn World.pass_time(edit self, edit rng: random.Rng) {
   }
 
   _ = @coordinator.report_time(@now - [0, 0, 0, 1, 3][rng.below(5)])
-  if rng.below(10) == 0 {
-    @coordinator = json.decode<Coordinator>(json.encode(@coordinator))
-  }
+  if rng.below(10) == 0 { @coordinator = restored(@coordinator) }
 }
 
 // A run that was evicted may still hear of new versions, and report them.
