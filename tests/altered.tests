@@ -1,9 +1,9 @@
 // A save is refused if anything that it says has changed, but not if it's only laid out anew.
 
-import json { Json }
+import json
 import staged { Coordinator, Element, Job, KeyRange }
 import ./copies { altered, by_name, rearranged, tree_of }
-import ./helpers { add_index, at_version, token }
+import ./helpers { Server, add_index, at_version, token }
 
 const backfill = Job { task: :backfill, element: "by_email", version: 4 }
 
@@ -54,8 +54,6 @@ test "a save is refused if its next token has gone back to that of a run that ha
   coordinator.leave("w", token(coordinator, "w"))
   expect_refused(coordinator, `"next_token":3`, `"next_token":2`)
 }
-
-data Server is Json { name: Text, coordinator: Coordinator }
 
 test "a save with any one part lost or changed is refused, inside a program's own record too" {
   for other in altered(tree_of(mid_backfill())) {

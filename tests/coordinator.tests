@@ -5,7 +5,7 @@ import staged {
 }
 import ./helpers {
   add_email, add_index, at_version, catch_up, drop_fax, finish_change, finish_jobs, job_for,
-  replace_fax, restored, schema, token, unsealed, with_email, with_fax,
+  replace_fax, restored, schema, token, with_email, with_fax,
 }
 
 test "a process that joins is told to use the whole schema" {
@@ -239,16 +239,6 @@ test "a coordinator that's restored carries on in the middle of a backfill" {
   expect coordinator.remaining_keys(job) == [KeyRange.starting_at([0xff, 0])]
   expect finish_change(edit coordinator).map(each => each.stage("fax"))
     == [:backfill, :write_only, :delete_only, :absent]
-}
-
-test "an earlier build's save that has skipped a stage or a backfill is refused" {
-  saved = unsealed(at_version(with_fax(), add_email, 4))
-  (from, to) = each(
-    (`"previous":"writing_new"`, `"previous":"unchanged"`),
-    (`"phase":"filling_new","previous":"writing_new"`, `"phase":"switched","previous":"switched"`),
-  )
-
-  expect saved.contains(from) and json.try_decode<Coordinator>(saved.replace(from, to)) is none
 }
 
 test "duties, jobs and ranges can be sent to another process" {

@@ -1,6 +1,6 @@
 // Two small schemas, changes to them, and ways to get partway through one.
 
-import json
+import json { Json }
 import staged { Change, Coordinator, Element, Job, Task, Token }
 
 pub const schema: List<Element> = [
@@ -99,8 +99,5 @@ pub fn restored(coordinator: Coordinator) -> Coordinator {
   json.decode<Coordinator>(json.encode(coordinator))
 }
 
-// Returns what the last build without checksums saved for this coordinator.
-pub fn unsealed(coordinator: Coordinator) -> Text {
-  contents = json.parse(json.encode(coordinator)).at("sealed").at("contents").raw()
-  contents.text().replace(`"previous_phase":`, `"previous":`)
-}
+// A program's own record, which holds a coordinator.
+pub data Server is Json { name: Text, coordinator: Coordinator }

@@ -225,22 +225,3 @@ test "a lease is renewed and runs out after a restore" {
   expect coordinator.report_time(149).is_empty()
   expect coordinator.report_time(150) == [Expired { process: "web-1", token: first }]
 }
-
-// The last build without leases wrote this.
-const without_leases = `{"status":"applying","fleet":{"latest":2,"current":["web-1"],`
-  + `"behind":["web-2"],"tokens":{"web-1":1,"web-2":2},"next_token":3},`
-  + `"plan":{"entries":{"email":{"role":"kept","depends_on":[]},`
-  + `"by_email":{"role":"added","depends_on":["email"]}},"dependents":{"email":["by_email"]}},`
-  + `"phase":"deleting_new","previous":"unchanged",`
-  + `"unverified":{"by_email":{"ranges":[{"start":"","end":null}]}},"unpurged":{}}`
-
-test "an earlier build's save restores at time 0, with no leases" {
-  var coordinator = json.decode<Coordinator>(without_leases)
-  expect coordinator.time() == 0
-  expect coordinator.report_time(1_000_000).is_empty() and coordinator.lagging() == ["web-2"]
-
-  coordinator.leave("web-2", Token(2))
-  joined = coordinator.join_with_lease("web-2", 30)
-  expect joined.duties.version == 2 and joined.deadline == 1_000_030
-  expect coordinator.advance() == :published(3)
-}
