@@ -5,7 +5,7 @@ import staged {
 }
 import ./helpers {
   add_email, add_index, at_version, catch_up, drop_fax, finish_change, finish_jobs, job_for,
-  replace_fax, restored, schema, token, with_email, with_fax,
+  replace_fax, schema, token, with_email, with_fax,
 }
 
 test "a process that joins is told to use the whole schema" {
@@ -227,18 +227,6 @@ test "a second attempt gets no credit for the first one's work" {
   expect coordinator.report_covered(old_job, KeyRange.all()) fails :not_open(_)
   expect coordinator.report_invalid(old_job, "late") fails :not_open(_)
   expect coordinator.remaining_keys(job_for(coordinator, :backfill, "email")) == [KeyRange.all()]
-}
-
-test "a coordinator that's restored carries on in the middle of a backfill" {
-  var coordinator = at_version(with_fax(), replace_fax, 4)
-  job = job_for(coordinator, :backfill, "email")
-  coordinator.report_covered(job, KeyRange.between("", [0xff, 0]))
-
-  coordinator = restored(coordinator)
-  expect coordinator.lagging() == ["ann", "bo"]
-  expect coordinator.remaining_keys(job) == [KeyRange.starting_at([0xff, 0])]
-  expect finish_change(edit coordinator).map(each => each.stage("fax"))
-    == [:backfill, :write_only, :delete_only, :absent]
 }
 
 test "duties, jobs and ranges can be sent to another process" {

@@ -1,13 +1,13 @@
 // Compares the coordinator with a slow model, which keeps a stage for each element in each version.
 // The model calls nothing of the package's, and rolls back by replaying its versions in reverse.
 
-import json { Json }
+import json
 import random
 import staged {
   Cause, Change, Coordinator, Duties, Element, Expired, Job, KeyRange, Renewed, Status, Task, Token,
   Violation, Wait,
 }
-import ./copies { altered, parts_of, rearranged, tree_of }
+import ./json_helpers { rearranged, tree_of }
 
 const names: List<Text> = ["a", "b", "c", "d"]
 const processes: List<Text> = ["ann", "bo", "cy"]
@@ -384,27 +384,9 @@ test "the coordinator agrees with the model" (seed: u64) {
   }
 }
 
-fn any_save(seed: u64) -> json.Tree {
+// Returns a coordinator that has been given up to 400 random calls.
+pub fn any_coordinator(seed: u64) -> Coordinator {
   var real = Coordinator.new([]), model = Model {}, rng = random.new(seed)
   for _ in 0..rng.below(400) { call_both(edit real, edit model, edit rng) }
-  tree_of(real)
-}
-
-// In this save, `unverified` and `unpurged` differ only in the order of their fields.
-test "two fields that say the same aren't traded to make an altered copy" {
-  save = any_save(17667124017877108603)
-  for other in altered(save) { expect json.try_decode<Coordinator>(other.json()) is none }
-}
-
-test "whatever calls were made, a save with any one part lost or changed is refused" (seed: u64) {
-  save = any_save(seed)
-  expect json.try_decode<Coordinator>(save.json()) is not none
-  for other in altered(save) { expect json.try_decode<Coordinator>(other.json()) is none }
-}
-
-// Every earlier build needs these four fields, so what this reader refuses, they all do.
-data Earlier is Json { fleet: json.Tree, plan: json.Tree, phase: Text, previous: Text }
-
-test "whatever calls were made, no earlier build could read a save or any part of it" (seed: u64) {
-  for part in parts_of(any_save(seed)) { expect json.try_decode<Earlier>(part.json()) is none }
+  real
 }

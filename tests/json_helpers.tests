@@ -1,4 +1,4 @@
-// Copies of any JSON value: those that say something else, and those that only look different.
+// Helpers that copy any JSON value, so that it says something else or only looks different.
 
 import json { Tree }
 
