@@ -1,7 +1,40 @@
-// A failure counts until the next version is published, even once a rollback has begun.
+// A failure rolls its change back. It counts until the next version is published, even once a
+// rollback has begun.
 
 import staged { Cause, Change, Element, Job, KeyRange, Task, Violation }
-import ./helpers { add_index, advance_to, at_version, job_for, restored, with_email }
+import ./helpers {
+  add_email, add_index, advance_to, at_version, finish_change, finish_jobs, job_for, replace_fax,
+  restored, schema, with_email, with_fax,
+}
+
+test "a failed validation takes the whole change back through its stages" {
+  var coordinator = at_version(with_fax(), replace_fax, 4)
+  coordinator.report_covered(job_for(coordinator, :backfill, "email"), KeyRange.all())
+  coordinator.report_invalid(job_for(coordinator, :validate, "email"), "row 7 has no @")
+  cause = Cause.invalid(Violation { element: "email", details: "row 7 has no @" })
+  expect coordinator.status == :rolling_back(cause) and coordinator.jobs().is_empty()
+  expect coordinator.advance() == :waiting_for_processes
+
+  expect finish_change(edit coordinator).map(each => each.stage("by_email"))
+    == [:write_only, :delete_only, :absent]
+  expect coordinator.status == :rolled_back(cause) and coordinator.schema() == schema
+  expect coordinator.version() == 7
+}
+
+test "a failure counts even after another worker has passed the element" {
+  var coordinator = at_version(with_fax(), add_email, 4)
+  job = job_for(coordinator, each(Task.backfill, :validate), "email")
+  finish_jobs(edit coordinator)
+  coordinator.report_invalid(job, "two rows share an address")
+  expect coordinator.status is :rolling_back(_)
+}
+
+test "only a job that checks a new element can fail a change" {
+  var coordinator = at_version(with_fax(), replace_fax, 4)
+  expect coordinator.report_invalid(job_for(coordinator, :validate, "fax"), "") fails :not_open(_)
+  expect coordinator.report_invalid(job_for(coordinator, :purge, "email"), "") fails :wrong_task(_)
+  expect coordinator.status == :applying
+}
 
 test "a second failure is accepted, and the first stays the cause" {
   var coordinator =

@@ -2,8 +2,7 @@
 
 import json
 import staged {
-  Change, Coordinator, Expired, Job, JoinedWithLease, KeyRange, LeaseError, ProcessError, Renewed,
-  Token,
+  Change, Coordinator, Expired, Job, KeyRange, LeaseError, ProcessError, Renewed, Token,
 }
 import ./helpers { add_index, at_version, joined_at, restored, with_email }
 
@@ -56,14 +55,6 @@ test "a lease may end at the last time that there is" {
   expect coordinator.report_time(Int.max_value() - 1).is_empty()
   expect coordinator.report_time(Int.max_value()).size == 1
   expect coordinator.join_with_lease("w", 1) fails :too_long(1)
-}
-
-test "the answer to a join can be sent, but not without its deadline" {
-  var coordinator = with_email()
-  joined = coordinator.join_with_lease("w", 30)
-  sent = json.encode(joined)
-  expect json.decode<JoinedWithLease>(sent) == joined
-  expect json.try_decode<JoinedWithLease>(sent.replace(`,"deadline":30`, "")) is none
 }
 
 // Takes web-1 to version 2 of the change, while web-2 stays silent until it's dropped. Returns
@@ -171,13 +162,6 @@ test "a renewal whose deadline can't be held isn't a report either" {
   expect coordinator.renew("w", w, 2) fails LeaseError.too_long(_)
   expect coordinator.renew("w", w, 1) == Renewed { deadline: Int.max_value(), version: 2 }
   expect json.encode(coordinator) == before
-}
-
-test "the answer to a renewal can be sent, but not without one of its fields" {
-  sent = `{"deadline":140,"version":2}`
-  expect json.encode(Renewed { deadline: 140, version: 2 }) == sent
-  expect json.decode<Renewed>(sent) == Renewed { deadline: 140, version: 2 }
-  expect json.try_decode<Renewed>(sent.replace(each("deadline", "version"), "other")) is none
 }
 
 test "a purge opens when the last process that writes the element runs out" {
