@@ -238,8 +238,138 @@ fn Model.roll_back(edit self) -> Bool {
   true
 }
 
+// The coordinator and the model, which are given the same calls and have to give the same answers.
+data Both { real: Coordinator, model: Model = Model {} }
+
+fn Both.new() -> Both { Both { real: Coordinator.new([]) } }
+
+fn Both.join(edit self, process: Text) {
+  if @model.processes.has(process) {
+    expect @real.join(process) fails :already_joined(_)
+  } else {
+    joined = @real.join(process)
+    @start_run(process, joined.token, joined.duties)
+  }
+}
+
+fn Both.join_with_lease(edit self, process: Text, length: Int) {
+  if @model.processes.has(process) or not @model.can_lease(length) {
+    expect not (@real.join_with_lease(process, length) succeeds)
+  } else {
+    joined = @real.join_with_lease(process, length)
+    expect joined.deadline == @model.time + length
+    @start_run(process, joined.token, joined.duties)
+    @model.leases[joined.token] = Lease { length, deadline: @model.time + length }
+  }
+}
+
+fn Both.start_run(edit self, process: Text, token: Token, duties: Duties) {
+  expect duties == @model.duties(@model.version)
+  expect @model.runs.all(((_, given)) => given != token)
+  @model.runs.push((process, token))
+  @model.processes[process] = @model.version
+}
+
+fn Both.leave(edit self, process: Text, token: Token) {
+  @real.leave(process, token)
+  if @model.token_of(process) == token { _ = @model.processes.swap_remove(process) }
+}
+
+fn Both.report_version(edit self, process: Text, token: Token, version: Int) {
+  is_fair = @model.can_report(process, token, version)
+  expect (@real.report_version(process, token, version) succeeds) == is_fair
+  if is_fair { @model.processes[process] = version }
+}
+
+fn Both.renew(edit self, process: Text, token: Token, version: Int, length: Int?) {
+  if @model.renew(process, token, version, length) is some(renewed) {
+    expect @real.renew(process, token, version, length) == renewed
+  } else {
+    expect not (@real.renew(process, token, version, length) succeeds)
+  }
+}
+
+fn Both.report_covered(edit self, job: Job, half: Int) {
+  is_fair = @model.jobs().has(job) and job.task != :validate
+  expect (@real.report_covered(job, halves[half]) succeeds) == is_fair
+  if is_fair { @model.covered.add((job, half)) }
+}
+
+fn Both.report_valid(edit self, job: Job) {
+  is_fair = @model.jobs().has(job) and job.task == :validate
+  expect (@real.report_valid(job) succeeds) == is_fair
+  if is_fair { @model.valid.add(job.element) }
+}
+
+fn Both.report_invalid(edit self, job: Job) {
+  is_fair = job.task != :purge and job.version == @model.version and @model.can_fail(job.element)
+  expect (@real.report_invalid(job, "bad") succeeds) == is_fair
+  if is_fair and not @model.is_reversed {
+    expect @model.roll_back()
+    @model.cause = :invalid(Violation { element: job.element, details: "bad" })
+  }
+}
+
+// The save is indented and its fields are shuffled, neither of which should matter.
+fn Both.save_and_restore(edit self, edit rng: random.Rng) {
+  save = rearranged(tree_of(@real), members => rng.shuffle(edit members))
+  restored = json.decode<Coordinator>(json.pretty(save.json()))
+  expect restored == @real
+  @real = restored
+}
+
+fn Both.ask_about(self, version: Int, job: Job) {
+  if @model.duties(version) is some(duties) {
+    expect @real.duties(version) == duties
+  } else {
+    expect not (@real.duties(version) succeeds)
+  }
+
+  is_open = @model.jobs().has(job)
+  expect @real.is_open(job) == is_open
+  if is_open and job.task != :validate {
+    expect @real.remaining_keys(job) == @model.remaining_keys(job)
+  } else {
+    expect not (@real.remaining_keys(job) succeeds)
+  }
+}
+
+fn Both.expect_to_agree(self) {
+  expect @real.version() == @model.version and @real.is_busy() == @model.is_busy
+  expect @real.status == @model.status()
+  expect names.all(name => Int(@real.stage(name)) == @model.stages[name])
+  expect @real.jobs().sorted_by(job => job.element[..]) == @model.jobs()
+  expect @real.schema().sorted_by(element => element.name[..]) == @model.schema()
+  expect @real.lagging().sorted() == @model.lagging()
+  expect @model.processes.all((process, version) => @real.version_of(process) == version)
+  expect processes.all(process => @real.token_of(process) == @model.token_of(process))
+  expect processes.all(process => @real.deadline_of(process) == @model.deadline_of(process))
+  expect @real.time() == @model.time and @real.longest_wait() == @model.longest_wait()
+}
+
+// A wrong token is mostly an earlier run's or another process's.
+fn some_token(edit rng: random.Rng, model: Model, process: Text) -> Token {
+  other = rng.choice(model.runs).map(((_, given)) => given) else Token(1)
+  if rng.below(4) == 0 { other } else { model.token_of(process) else other }
+}
+
+fn some_job(edit rng: random.Rng, model: Model, version: Int) -> Job {
+  stray = Job {
+    task: Task.all[rng.below(3)],
+    element: names[rng.below(4)],
+    version: max(version, 1),
+  }
+
+  if rng.below(2) == 0 { stray } else { rng.choice(model.jobs()) else stray }
+}
+
 fn some_names(edit rng: random.Rng, one_in: Int) -> List<Text> {
   names.filter(_ => rng.below(one_in) == 0)
+}
+
+fn some_change(edit rng: random.Rng) -> Change {
+  add = some_names(edit rng, 3).map(name => Element { name, depends_on: some_names(edit rng, 4) })
+  Change { add, drop: some_names(edit rng, 4) }
 }
 
 fn some_length(edit rng: random.Rng, time: Int) -> Int {
@@ -248,145 +378,70 @@ fn some_length(edit rng: random.Rng, time: Int) -> Int {
   [-1, 0, 1, 2, 3, 5, 8, 13, longest, Int.max_value()][rng.below(10)]
 }
 
-// Asks about a version and a job, which may well be wrong, and compares the answers.
-fn ask_both(real: Coordinator, model: Model, version: Int, job: Job, is_open: Bool) {
-  if model.duties(version) is some(duties) {
-    expect real.duties(version) == duties
-  } else {
-    expect not (real.duties(version) succeeds)
-  }
-
-  expect real.is_open(job) == is_open
-  if is_open and job.task != :validate {
-    expect real.remaining_keys(job) == model.remaining_keys(job)
-  } else {
-    expect not (real.remaining_keys(job) succeeds)
-  }
+// Each call is drawn in proportion to its weight. Rollbacks are rare, so that changes can finish.
+table Call         | weight: Size {
+  join             | 5
+  leave            | 2
+  report_version   | 25
+  advance          | 20
+  report_covered   | 15
+  report_valid     | 8
+  report_invalid   | 1
+  save_and_restore | 1
+  roll_back        | 1
+  begin            | 22
+  join_with_lease  | 8
+  renew            | 10
+  report_time      | 7
 }
 
-// Makes one call, which may well be wrong, on both sides, and compares the answers.
-fn call_both(edit real: Coordinator, edit model: Model, edit rng: random.Rng) {
+const weighted_calls: List<Call> = Call.all.flat_map(call => List.filled(call.weight, call))
+
+// Asks some questions and then makes one call, any of which may well be wrong.
+fn Both.make_some_call(edit self, edit rng: random.Rng) {
   process = processes[rng.below(3)]
+  token = some_token(edit rng, @model, process)
+  version = @model.version + [0, 0, 0, 0, 0, 0, -1, -2, 1][rng.below(9)]
+  job = some_job(edit rng, @model, version)
+  @ask_about(version, job)
 
-  // A wrong token is mostly an earlier run's or another process's.
-  other = rng.choice(model.runs).map(((_, given)) => given) else Token(1)
-  token = if rng.below(4) == 0 { other } else { model.token_of(process) else other }
-  is_held = model.token_of(process) == token
-  version = model.version + [0, 0, 0, 0, 0, 0, -1, -2, 1][rng.below(9)]
-  stray = Job {
-    task: Task.all[rng.below(3)],
-    element: names[rng.below(4)],
-    version: max(version, 1),
-  }
-
-  job = if rng.below(2) == 0 { stray } else { rng.choice(model.jobs()) else stray }
-  is_open = model.jobs().has(job)
-  ask_both(real, model, version, job, is_open)
-
-  match rng.below(125) {
-    0..=4 => {
-      if model.processes.has(process) {
-        expect real.join(process) fails :already_joined(_)
-      } else {
-        joined = real.join(process)
-        expect joined.duties == model.duties(model.version)
-        expect model.runs.all(((_, given)) => given != joined.token)
-        model.runs.push((process, joined.token))
-      }
-
-      _ = model.processes.get_or_insert(process, model.version)
+  match weighted_calls[rng.below(weighted_calls.size)] {
+    :join => @join(process)
+    :leave => @leave(process, token)
+    :report_version => @report_version(process, token, version)
+    :advance => expect @real.advance() == @model.advance()
+    :report_covered => @report_covered(job, half: rng.below(2))
+    :report_valid => @report_valid(job)
+    :report_invalid => @report_invalid(job)
+    :save_and_restore => @save_and_restore(edit rng)
+    :roll_back => expect (@real.roll_back() succeeds) == @model.roll_back()
+    :begin => {
+      change = some_change(edit rng)
+      expect (@real.begin(change) succeeds) == @model.begin(change)
     }
-    5..=6 => {
-      real.leave(process, token)
-      if is_held { _ = model.processes.swap_remove(process) }
+    :join_with_lease => @join_with_lease(process, some_length(edit rng, @model.time))
+    :renew => {
+      length: Int? = if rng.below(2) == 0 { some_length(edit rng, @model.time) } else { none }
+      @renew(process, token, version, length)
     }
-    7..=31 => {
-      is_fair = model.can_report(process, token, version)
-      expect (real.report_version(process, token, version) succeeds) == is_fair
-      if is_fair { model.processes[process] = version }
-    }
-    32..=51 => expect real.advance() == model.advance()
-    52..=66 => {
-      half = rng.below(2)
-      is_fair = is_open and job.task != :validate
-      expect (real.report_covered(job, halves[half]) succeeds) == is_fair
-      if is_fair { model.covered.add((job, half)) }
-    }
-    67..=74 => {
-      is_fair = is_open and job.task == :validate
-      expect (real.report_valid(job) succeeds) == is_fair
-      if is_fair { model.valid.add(job.element) }
-    }
-    75 => {
-      is_fair = job.task != :purge and job.version == model.version and model.can_fail(job.element)
-      expect (real.report_invalid(job, "bad") succeeds) == is_fair
-      if is_fair and not model.is_reversed {
-        expect model.roll_back()
-        model.cause = :invalid(Violation { element: job.element, details: "bad" })
-      }
-    }
-    76 => {
-      save = rearranged(tree_of(real), members => rng.shuffle(edit members))
-      restored = json.decode<Coordinator>(json.pretty(save.json()))
-      expect restored == real
-      real = restored
-    }
-    77 => expect (real.roll_back() succeeds) == model.roll_back()
-    100..=107 => {
-      length = some_length(edit rng, model.time)
-      if model.processes.has(process) or not model.can_lease(length) {
-        expect not (real.join_with_lease(process, length) succeeds)
-      } else {
-        joined = real.join_with_lease(process, length)
-        expect joined.duties == model.duties(model.version)
-        expect joined.deadline == model.time + length
-        expect model.runs.all(((_, given)) => given != joined.token)
-        model.runs.push((process, joined.token))
-        model.processes[process] = model.version
-        model.leases[joined.token] = Lease { length, deadline: model.time + length }
-      }
-    }
-    108..=117 => {
-      length: Int? = if rng.below(2) == 0 { some_length(edit rng, model.time) } else { none }
-      if model.renew(process, token, version, length) is some(renewed) {
-        expect real.renew(process, token, version, length) == renewed
-      } else {
-        expect not (real.renew(process, token, version, length) succeeds)
-      }
-    }
-    118..=124 => {
-      time = model.time + [-2, 0, 1, 1, 1, 2, 6][rng.below(7)]
-      expect real.report_time(time) == model.report_time(time)
-    }
-    else => {
-      add = some_names(edit rng, 3)
-        .map(name => Element { name, depends_on: some_names(edit rng, 4) })
-      change = Change { add, drop: some_names(edit rng, 4) }
-      expect (real.begin(change) succeeds) == model.begin(change)
+    :report_time => {
+      time = @model.time + [-2, 0, 1, 1, 1, 2, 6][rng.below(7)]
+      expect @real.report_time(time) == @model.report_time(time)
     }
   }
 }
 
 test "the coordinator agrees with the model" (seed: u64) {
-  var real = Coordinator.new([]), model = Model {}, rng = random.new(seed)
+  var both = Both.new(), rng = random.new(seed)
   for _ in 0..1_900 {
-    call_both(edit real, edit model, edit rng)
-    expect real.version() == model.version and real.is_busy() == model.is_busy
-    expect real.status == model.status()
-    expect names.all(name => Int(real.stage(name)) == model.stages[name])
-    expect real.jobs().sorted_by(job => job.element[..]) == model.jobs()
-    expect real.schema().sorted_by(element => element.name[..]) == model.schema()
-    expect real.lagging().sorted() == model.lagging()
-    expect model.processes.all((process, version) => real.version_of(process) == version)
-    expect processes.all(process => real.token_of(process) == model.token_of(process))
-    expect processes.all(process => real.deadline_of(process) == model.deadline_of(process))
-    expect real.time() == model.time and real.longest_wait() == model.longest_wait()
+    both.make_some_call(edit rng)
+    both.expect_to_agree()
   }
 }
 
 // Returns a coordinator that has been given up to 400 random calls.
 pub fn any_coordinator(seed: u64) -> Coordinator {
-  var real = Coordinator.new([]), model = Model {}, rng = random.new(seed)
-  for _ in 0..rng.below(400) { call_both(edit real, edit model, edit rng) }
-  real
+  var both = Both.new(), rng = random.new(seed)
+  for _ in 0..rng.below(400) { both.make_some_call(edit rng) }
+  both.real
 }
