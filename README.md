@@ -361,8 +361,8 @@ reports at their word. A process that's dropped counts as having left.
 - That a save is refused once any one part of it is lost, renamed, repeated, moved or changed, and
   is restored however it's laid out. test/builds.sh gives saves to five earlier builds, which have
   to refuse them.
-- Size. test/large.stet adds and drops 100,000 elements, with 100,000 processes and as many ranges,
-  in about two seconds. These take time with the square of their size: a chain of elements that
+- Size. test/large.stet adds and drops 100,000 elements, with 100,000 processes,
+  in about a second. These take time with the square of their size: a chain of elements that
   each depend on the next (6 s for 8,000), and an add in which you call `advance` after every job
   (15 s for 100,000 elements).
   test/ranges.stet reports a million ranges for a job that waited for 100,000 other elements. That

@@ -1,12 +1,10 @@
 // Takes a change through at a size that no real schema or fleet should reach.
 
 import json
-import random
 import staged { Change, Coordinator, Element, KeyRange }
 
 const element_count = 100_000
 const process_count = 100_000
-const range_count = 100_000
 
 fn main() {
   var coordinator = Coordinator.new([])
@@ -24,8 +22,6 @@ fn main() {
   table = Element { name: "table" }
   indexes = List.filled_by(element_count, n => Element { name: "index {n}", depends_on: ["table"] })
   coordinator.begin(Change { add: indexes + [table] })
-  while coordinator.jobs().is_empty() { step(edit coordinator) }
-  timed("backfilling in a random order", () => backfill_in_pieces(edit coordinator))
   timed("adding", () => while coordinator.is_busy() { step(edit coordinator) })
   if coordinator.schema().size != element_count + 1 { panic("an element wasn't added") }
 
@@ -34,18 +30,6 @@ fn main() {
     timed("saving and restoring", () => json.decode<Coordinator>(json.encode(coordinator)))
   timed("dropping", () => while coordinator.is_busy() { step(edit coordinator) })
   if not coordinator.schema().is_empty() { panic("an element wasn't dropped") }
-}
-
-fn backfill_in_pieces(edit coordinator: Coordinator) {
-  job = coordinator.jobs()[0]
-  var pieces = List.filled_by(range_count, n => u32(n)), rng = random.new(1)
-  rng.shuffle(edit pieces)
-  for n in pieces {
-    coordinator.report_covered(job, KeyRange.between(n.be_bytes(), (n + 1).be_bytes()))
-  }
-
-  ends = [KeyRange.between([], [0, 0, 0, 0]), KeyRange.starting_at(u32(range_count).be_bytes())]
-  if coordinator.remaining_keys(job) != ends { panic("only the two ends should be left") }
 }
 
 fn step(edit coordinator: Coordinator) {
