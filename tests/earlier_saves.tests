@@ -5,8 +5,8 @@ import json
 import random
 import staged { Change, Coordinator, Job, KeyRange, Token }
 import ./helpers {
-  Server, add_email, advance_to, at_version, catch_up, drop_fax, finish_change, job_for,
-  replace_fax, token, with_fax,
+  Server, add_email, add_index, advance_to, at_version, catch_up, drop_fax, finish_change, job_for,
+  joined_at, replace_fax, token, with_fax,
 }
 
 // Returns what the last build without checksums saved for this coordinator.
@@ -173,6 +173,34 @@ fn expect_damage_refused(coordinator: Coordinator, path: Str, value: Str?) {
   expect json.try_decode<Coordinator>(save.json()) is not none
   damage(edit save, path, value)
   expect json.try_decode<Coordinator>(save.json()) is none
+}
+
+test "an unsealed save is sealed when it's next saved, and a damaged one says what's wrong" {
+  coordinator = at_version(joined_at(0, length: 30).0, add_index, 2)
+  saved = unsealed(coordinator)
+  expect json.encode(json.decode<Coordinator>(saved)) == json.encode(coordinator)
+
+  (from, to, message) = each(
+    (
+      `"time":0,`,
+      "",
+      `"fleet": must have the time and all its leases, none of them over or with more left than its length`,
+    ),
+    (`"next_token":2,`, "", `"fleet": must have both tokens and next_token`),
+    (
+      `"next_token":2`,
+      `"next_token":1`,
+      `"fleet": must give each process one version, and its own token below next_token`,
+    ),
+    (`"leases":{"w":`, `"leases":{"x":`, `"fleet": must have no lease that belongs to no process`),
+    (
+      `{"by_email":{"ranges":[{"start":"","end":null}]}}`,
+      `{}`,
+      "must have stages and progress that fit together",
+    ),
+  )
+
+  expect json.decode<Coordinator>(saved.replace(from, to)) fails error and error.text() == message
 }
 
 const all_keys = `{"ranges":[{"start":""}]}`

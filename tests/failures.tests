@@ -3,8 +3,8 @@
 
 import staged { Cause, Change, Element, Job, KeyRange, Task, Violation }
 import ./helpers {
-  add_email, add_index, advance_to, at_version, finish_change, finish_jobs, job_for, replace_fax,
-  restored, schema, with_email, with_fax,
+  add_email, add_index, add_three, advance_to, at_version, finish_change, finish_jobs, job_for,
+  replace_fax, restored, schema, with_email, with_fax,
 }
 
 test "a failed validation takes the whole change back through its stages" {
@@ -78,4 +78,26 @@ test "a rollback doesn't let in a failure that comes before the backfill" {
   coordinator.roll_back()
   job = job_for(coordinator, each(Task.backfill, :validate), "by_email")
   expect coordinator.report_invalid(job, "duplicate") fails :not_open(_)
+}
+
+test "a failure counts before its job has opened, and the purges keep their order in a restore" {
+  var coordinator = at_version(with_email(), add_three, 4)
+  backfill = job_for(coordinator, :backfill, "c")
+  expect not coordinator.is_open(backfill)
+  coordinator.report_invalid(backfill, "early")
+
+  advance_to(edit coordinator, 6)
+  coordinator = restored(coordinator)
+  purge = job_for(coordinator, :purge, "c")
+  expect coordinator.jobs() == [purge]
+  expect coordinator.report_covered(
+    job_for(coordinator, :purge, "a"),
+    KeyRange.all(),
+  ) fails :not_open(_)
+  coordinator.report_covered(purge, KeyRange.all())
+  expect coordinator.jobs() == ["a", "b"].map(element => job_for(coordinator, :purge, element))
+
+  _ = finish_change(edit coordinator)
+  expect coordinator.version() == 7 and coordinator.schema() == [Element { name: "email" }]
+  expect coordinator.status == :rolled_back(:invalid(Violation { element: "c", details: "early" }))
 }

@@ -36,6 +36,15 @@ pub fn joined_at(time: Int, length: Int) -> (Coordinator, Token) {
 
 pub const add_index = Change { add: [Element { name: "by_email", depends_on: ["email"] }] }
 
+// c names one of its dependencies twice.
+pub const add_three = Change {
+  add: [
+    Element { name: "a" },
+    Element { name: "b" },
+    Element { name: "c", depends_on: ["a", "a", "b"] },
+  ],
+}
+
 // Begins the change, and takes it as far as this version, which nobody has reported yet.
 pub fn at_version(take coordinator: Coordinator, change: Change, version: Int) -> Coordinator {
   coordinator.begin(change)

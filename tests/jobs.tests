@@ -1,8 +1,9 @@
 // When each backfill, validation and purge opens, and what it takes to finish one.
 
-import staged { Change, KeyRange }
+import staged { Change, Element, KeyRange }
 import ./helpers {
-  add_email, at_version, catch_up, drop_fax, finish_jobs, job_for, replace_fax, token, with_fax,
+  add_email, add_three, at_version, catch_up, drop_fax, finish_change, finish_jobs, job_for,
+  replace_fax, restored, token, with_email, with_fax,
 }
 
 test "a change has jobs only at the versions that backfill or purge" {
@@ -81,4 +82,20 @@ test "a purge asks only for the keys that haven't been reported, in a rollback t
   coordinator.report_covered(purge, KeyRange.between("g", "p"))
   expect coordinator.remaining_keys(purge) == [KeyRange.between("", "g"), KeyRange.starting_at("p")]
   expect coordinator.advance() == :waiting_for_jobs
+}
+
+test "a backfill waits for each of its dependencies, after a restore too" {
+  var coordinator = at_version(with_email(), add_three, 4)
+  expect coordinator.jobs() == ["a", "b"].map(element => job_for(coordinator, :backfill, element))
+
+  for (done, next) in [("a", "b"), ("b", "c")] {
+    coordinator.report_covered(job_for(coordinator, :backfill, done), KeyRange.all())
+    coordinator.report_valid(job_for(coordinator, :validate, done))
+    if done == "a" { coordinator = restored(coordinator) }
+    expect coordinator.jobs() == [job_for(coordinator, :backfill, next)]
+  }
+
+  _ = finish_change(edit coordinator)
+  expect coordinator.version() == 5
+  expect coordinator.schema().has(Element { name: "c", depends_on: ["a", "a", "b"] })
 }

@@ -209,3 +209,16 @@ test "a lease is renewed and runs out after a restore" {
   expect coordinator.report_time(149).is_empty()
   expect coordinator.report_time(150) == [Expired { process: "web-1", token: first }]
 }
+
+test "after a time that's far too large, a crashed process is waited for until it leaves" {
+  var coordinator = with_email()
+  for time in [1_800_000_000, 1_800_000_000_000] { _ = coordinator.report_time(time) }
+  w = coordinator.join_with_lease("w", 30)
+  expect w.deadline == 1_800_000_000_030
+
+  coordinator = at_version(coordinator, add_index, 2)
+  expect coordinator.report_time(1_900_000_000).is_empty()
+  expect coordinator.time() == 1_800_000_000_000 and coordinator.advance() == :waiting_for_processes
+  coordinator.leave("w", w.token)
+  expect coordinator.advance() == :published(3)
+}

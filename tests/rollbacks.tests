@@ -1,8 +1,9 @@
 // When a change can be turned around, and the way that it then goes back.
 
-import staged { KeyRange }
+import staged { Change, Element, Job, KeyRange }
 import ./helpers {
-  add_email, at_version, catch_up, drop_fax, finish_change, job_for, replace_fax, with_fax,
+  add_email, at_version, catch_up, drop_fax, finish_change, job_for, replace_fax, with_email,
+  with_fax,
 }
 
 test "a rollback purges what was written before the element is forgotten" {
@@ -51,4 +52,19 @@ test "a second attempt gets no credit for the first one's work" {
   expect coordinator.report_covered(old_job, KeyRange.all()) fails :not_open(_)
   expect coordinator.report_invalid(old_job, "late") fails :not_open(_)
   expect coordinator.remaining_keys(job_for(coordinator, :backfill, "email")) == [KeyRange.all()]
+}
+
+test "a change that's begun again after it was canceled begins anew" {
+  drop_email = Change { drop: ["email"] }
+  var coordinator = at_version(with_email(), drop_email, 2)
+  coordinator.roll_back()
+  expect coordinator.jobs().is_empty() and coordinator.advance() == :published(3)
+  expect coordinator.jobs().is_empty() and coordinator.advance() == :finished
+  expect coordinator.schema() == [Element { name: "email" }]
+
+  coordinator = at_version(coordinator, drop_email, 6)
+  expect coordinator.jobs() == [Job { task: :purge, element: "email", version: 6 }]
+  _ = finish_change(edit coordinator)
+  expect coordinator.version() == 7 and coordinator.status == :applied
+  expect coordinator.schema().is_empty()
 }

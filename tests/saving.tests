@@ -4,7 +4,8 @@
 import json { Json, Tree }
 import staged { Coordinator, Element, Job, KeyRange }
 import ./helpers {
-  Server, add_index, at_version, finish_change, job_for, replace_fax, restored, token, with_fax,
+  Server, add_index, at_version, finish_change, job_for, replace_fax, restored, token, with_email,
+  with_fax,
 }
 import ./json_helpers { altered, by_name, parts_of, rearranged, tree_of }
 import ./model { any_coordinator }
@@ -63,6 +64,17 @@ test "an altered save is refused, even if its parts still fit together" {
   )
 
   expect_replacement_refused(mid_backfill(), from, to)
+}
+
+test "a field may be added beside the seal, but not inside it" {
+  saved = json.encode(with_email())
+  expect json.parse(saved).at("sealed").at("checksum").text() == "7153fe24850354ca"
+  beside = saved.replace(`"sealed":`, `"note":1,"sealed":`)
+  expect beside != saved and json.decode<Coordinator>(beside) == with_email()
+
+  inside = saved.replace(`"contents":{`, `"contents":{"note":1,`)
+  expect json.decode<Coordinator>(inside) fails error
+    and error.text() == "doesn't match its checksum, so it has been damaged"
 }
 
 test "a save is refused if its next token has gone back to that of a run that has left" {
