@@ -2,7 +2,7 @@
 
 import format
 import json { Json }
-import ./leases { Lease, LeaseError, Leases, Time }
+import ./lease_table { Lease, LeaseError, Leases, Time }
 
 pub type Version = Int where it >= 1
 
@@ -227,7 +227,7 @@ pub fn Fleet.renew(edit self, process: Str, token: Token, version: Int, length: 
     fails ProcessError | LeaseError {
   @check_report(process, token, version)
   lease = @lease_of(process) else fail LeaseError.no_lease(process)
-  if length is some(asked) { leases.check_length(asked) }
+  if length is some(asked) { lease_table.check_length(asked) }
   if version < @latest { return lease.deadline }
 
   renewed = @leases.offer_after(lease, length else lease.length.next())

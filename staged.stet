@@ -5,7 +5,7 @@
 
 pub module
 
-part jobs, leasing, rollback, saving
+part jobs, lease_calls, rollback, saving
 
 must only panic explicitly
 
@@ -14,7 +14,7 @@ import json { Json }
 import ./checksums
 import ./fleet { Fleet }
 import ./keyspace { KeySet }
-import ./leases
+import ./lease_table
 import ./plans { Phase, Plan, Role }
 import ./stages
 import ./steps
@@ -24,9 +24,9 @@ pub type Stage = stages.Stage
 pub type Version = fleet.Version
 pub type Token = fleet.Token
 pub type ProcessError = fleet.ProcessError
-pub type Time = leases.Time
+pub type Time = lease_table.Time
 pub type Expired = fleet.Expired
-pub type LeaseError = leases.LeaseError
+pub type LeaseError = lease_table.LeaseError
 pub type KeyRange = keyspace.KeyRange
 pub type Element = plans.Element
 pub type Change = plans.Change

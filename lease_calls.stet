@@ -1,4 +1,4 @@
-// Leases, which say when it's safe to stop waiting for a process.
+// The coordinator's calls about leases, which say when it's safe to stop waiting for a process.
 
 part of staged
 

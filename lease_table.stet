@@ -1,4 +1,4 @@
-// The time, and the leases that haven't run out by then.
+// The table in which a fleet keeps the time, and the leases that haven't run out by then.
 
 import json { Json }
 import sorted { SortedMap }
@@ -10,8 +10,8 @@ pub data Lease is Json { length: Length, deadline: Time }
 
 pub type Length = steady(Int) | shortening(Shortening)
 
-// A steady length is a plain number, as earlier builds saved it. No field is optional, so a save
-// that has lost one is refused.
+// A steady length is a plain number, as it was before lengths could change. No field is optional,
+// so a save that has lost one is refused.
 pub Length is Json { tag = :untagged }
 
 // A renewal has asked for `next`, which doesn't yet reach the deadline that `current` set.
