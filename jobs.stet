@@ -30,7 +30,7 @@ pub fn Coordinator.jobs(self) -> List<Job> {
     if @is_open(job) { result.has(job) }
   }
 
-  elements = if @is_filling() { @unverified.keys() } else { @unpurged.keys() }
+  elements = if @is_filling() { @unvalidated.keys() } else { @unpurged.keys() }
   prove every job: Job {
     if @is_open(job) { elements.has(job.element) }
   }
@@ -55,13 +55,13 @@ pub fn Coordinator.is_open(self, job: Job) -> Bool {
 // There's no need to wait for the processes, since one that's behind is at write-only.
 fn Coordinator.can_backfill(self, element: Str) -> Bool {
   @is_filling()
-    and @unverified.get(element) is some(keys)
+    and @unvalidated.get(element) is some(keys)
     and not keys.is_empty()
-    and not @backfill_waits.is_waiting(element)
+    and not @backfill_blockers.is_blocked(element)
 }
 
 fn Coordinator.can_validate(self, element: Str) -> Bool {
-  @is_filling() and @unverified.get(element) is some(keys) and keys.is_empty()
+  @is_filling() and @unvalidated.get(element) is some(keys) and keys.is_empty()
 }
 
 fn Coordinator.is_filling(self) -> Bool { @status is :applying and @phase == :filling_new }
@@ -71,7 +71,7 @@ fn Coordinator.can_purge(self, element: Str) -> Bool {
   @unpurged.has(element)
     and @stage(element) == :delete_only
     and @fleet.is_caught_up()
-    and not @purge_waits.is_waiting(element)
+    and not @purge_blockers.is_blocked(element)
 }
 
 // Returns the keys that a backfill or a purge has yet to cover, in order.
@@ -92,7 +92,7 @@ pub fn Coordinator.remaining_keys(self, job: Job) -> List<KeyRange> fails JobErr
 
   if not @is_open(job) { fail :not_open(job) }
   match job.task {
-    :backfill => @unverified[job.element].ranges()
+    :backfill => @unvalidated[job.element].ranges()
     :purge => @unpurged[job.element].ranges()
     :validate => fail :wrong_task(job)
   }
@@ -119,13 +119,13 @@ pub fn Coordinator.report_covered(edit self, job: Job, keys: KeyRange) fails Job
 
   if not @is_open(job) { fail :not_open(job) }
   match job.task {
-    :backfill => @unverified[job.element].remove(keys)
+    :backfill => @unvalidated[job.element].remove(keys)
     :purge => {
       prove every other, _ in @unpurged { not @plan.dependencies_of(other).has(job.element) }
       @unpurged[job.element].remove(keys)
       if @unpurged[job.element].is_empty() {
         _ = @unpurged.swap_remove(job.element)
-        @purge_waits.release(@plan.dependencies_of(job.element), job.element)
+        @purge_blockers.release(@plan.dependencies_of(job.element), job.element)
       }
     }
     :validate => fail :wrong_task(job)
@@ -149,8 +149,8 @@ pub fn Coordinator.report_valid(edit self, job: Job) fails JobError {
 
   if not @is_open(job) { fail :not_open(job) }
   if job.task != :validate { fail :wrong_task(job) }
-  _ = @unverified.swap_remove(job.element)
-  @backfill_waits.release(@plan.dependents_of(job.element), job.element)
+  _ = @unvalidated.swap_remove(job.element)
+  @backfill_blockers.release(@plan.dependents_of(job.element), job.element)
 }
 
 fn all_keys_of(plan: Plan, role: Role) -> Map<Text, KeySet> {
@@ -165,56 +165,63 @@ fn all_keys_of(plan: Plan, role: Role) -> Map<Text, KeySet> {
   pending
 }
 
-fn backfill_waits_of(plan: Plan, unverified: Map<Text, KeySet>) -> Waits {
-  claim are_backfill_waits(result, plan, unverified)
+fn backfill_blockers_of(plan: Plan, unvalidated: Map<Text, KeySet>) -> Blockers {
+  claim are_backfill_blockers(result, plan, unvalidated)
 
-  var waits = Waits.new()
+  var blockers = Blockers.new()
   for element, entry in plan.entries {
     invariant every a: Text {
       every b: Text {
-        waits.has(a, b)
-          == (not _rest.has(a) and plan.dependencies_of(a).has(b) and unverified.has(b))
+        blockers.has(a, b)
+          == (not _rest.has(a) and plan.dependencies_of(a).has(b) and unvalidated.has(b))
       }
     }
 
-    waits.add([element], entry.depends_on.filter(dependency => unverified.has(dependency)))
+    for dependency in entry.depends_on {
+      if unvalidated.has(dependency) { blockers.add(element, dependency) }
+    }
   }
 
-  waits
+  blockers
 }
 
 // A backfill waits for each of its dependencies that has yet to pass validation.
-spec fn are_backfill_waits(waits: Waits, plan: Plan, unverified: Map<Text, KeySet>) -> Bool {
+spec fn are_backfill_blockers(
+  blockers: Blockers,
+  plan: Plan,
+  unvalidated: Map<Text, KeySet>,
+) -> Bool {
   every element: Text {
     every other: Text {
-      waits.has(element, other)
-        == (plan.dependencies_of(element).has(other) and unverified.has(other))
+      blockers.has(element, other)
+        == (plan.dependencies_of(element).has(other) and unvalidated.has(other))
     }
   }
 }
 
-fn purge_waits_of(plan: Plan, unpurged: Map<Text, KeySet>) -> Waits {
-  claim are_purge_waits(result, plan, unpurged)
+fn purge_blockers_of(plan: Plan, unpurged: Map<Text, KeySet>) -> Blockers {
+  claim are_purge_blockers(result, plan, unpurged)
 
-  var waits = Waits.new()
+  var blockers = Blockers.new()
   for element, _ in unpurged {
     invariant every a: Text {
       every b: Text {
-        waits.has(a, b) == (not _rest.has(b) and plan.dependencies_of(b).has(a) and unpurged.has(b))
+        blockers.has(a, b)
+          == (not _rest.has(b) and plan.dependencies_of(b).has(a) and unpurged.has(b))
       }
     }
 
-    waits.add(plan.dependencies_of(element), [element])
+    for dependency in plan.dependencies_of(element) { blockers.add(dependency, element) }
   }
 
-  waits
+  blockers
 }
 
 // A purge waits for each of its dependents that has yet to be purged.
-spec fn are_purge_waits(waits: Waits, plan: Plan, unpurged: Map<Text, KeySet>) -> Bool {
+spec fn are_purge_blockers(blockers: Blockers, plan: Plan, unpurged: Map<Text, KeySet>) -> Bool {
   every element: Text {
     every other: Text {
-      waits.has(element, other)
+      blockers.has(element, other)
         == (plan.dependencies_of(other).has(element) and unpurged.has(other))
     }
   }
@@ -228,7 +235,7 @@ fn is_untouched(pending: Map<Text, KeySet>, element: Str) -> Bool {
 // Whether the coordinator would let this key of the element be read with no further backfill.
 internal spec fn Coordinator.counts_as_filled(self, element: Str, key: [u8]) -> Bool {
   if @plan.role(element) == :added {
-    not @status.is_reversed() and not is_pending(@unverified, element, key)
+    not @status.is_reversed() and not is_pending(@unvalidated, element, key)
   } else {
     @stage(element).is_written
   }
@@ -237,7 +244,7 @@ internal spec fn Coordinator.counts_as_filled(self, element: Str, key: [u8]) -> 
 // Whether it would let the element be read with no further validation.
 internal spec fn Coordinator.counts_as_valid(self, element: Str) -> Bool {
   if @plan.role(element) == :added {
-    not @status.is_reversed() and not @unverified.has(element)
+    not @status.is_reversed() and not @unvalidated.has(element)
   } else {
     @stage(element).is_written
   }
@@ -251,7 +258,7 @@ internal spec fn Coordinator.counts_as_purged(self, element: Str, key: [u8]) -> 
 
 // Whether the element is at a stage that it can't leave until a job has been reported.
 spec fn Coordinator.owes_work(self, element: Str) -> Bool {
-  (@status is :applying and @stage(element) == :backfill and @unverified.has(element))
+  (@status is :applying and @stage(element) == :backfill and @unvalidated.has(element))
     or (@stage(element) == :delete_only and @unpurged.has(element))
 }
 

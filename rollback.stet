@@ -73,5 +73,5 @@ fn Coordinator.turn_around(edit self, take cause: Cause) {
 
   @status = :rolling_back(cause)
   @unpurged = all_keys_of(@plan, :added)
-  @purge_waits = purge_waits_of(@plan, @unpurged)
+  @purge_blockers = purge_blockers_of(@plan, @unpurged)
 }

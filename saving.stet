@@ -13,7 +13,7 @@ pub Coordinator is Json {
       plan: @plan,
       phase: @phase,
       previous: @previous,
-      unverified: @unverified,
+      unvalidated: @unvalidated,
       unpurged: @unpurged,
     })
 
@@ -43,22 +43,25 @@ data Save {
   plan: Plan? = none,
   phase: Phase? = none,
   previous: Phase? = none,
-  unverified: Map<Text, KeySet>? = none,
+  unvalidated: Map<Text, KeySet>? = none,
   unpurged: Map<Text, KeySet>? = none,
 }
 
-Save is Json { null_is_none = false }
+Save is Json {
+  null_is_none = false
+  unvalidated as "unverified"
+}
 
 // Each field is needed, or a copy that had lost one would pass for having no work left.
 fn Save.earlier_contents<I: format.Reader of json.In>(take self, edit input: I) -> Contents? {
-  Save { status, fleet, plan, phase, previous, unverified, unpurged, .. } = take self
+  Save { status, fleet, plan, phase, previous, unvalidated, unpurged, .. } = take self
   Contents {
     status: try needed(edit input, "status", status),
     fleet: try needed(edit input, "fleet", fleet),
     plan: try needed(edit input, "plan", plan),
     phase: try needed(edit input, "phase", phase),
     previous: try needed(edit input, "previous", previous),
-    unverified: try needed(edit input, "unverified", unverified),
+    unvalidated: try needed(edit input, "unverified", unvalidated),
     unpurged: try needed(edit input, "unpurged", unpurged),
   }
 }
@@ -84,34 +87,37 @@ data Contents {
   plan: Plan,
   phase: Phase,
   previous: Phase,
-  unverified: Map<Text, KeySet>,
+  unvalidated: Map<Text, KeySet>,
   unpurged: Map<Text, KeySet>,
 }
 
 // With the old name, contents that had lost their seal would pass for an earlier build's save.
-Contents is Json { previous as "previous_phase" }
+Contents is Json {
+  previous as "previous_phase"
+  unvalidated as "unverified"
+}
 
 // Returns none for progress that can't have been made.
 fn Contents.restore(take self) -> Coordinator? {
-  Contents { status, fleet, plan, phase, previous, unverified, unpurged } = take self
+  Contents { status, fleet, plan, phase, previous, unvalidated, unpurged } = take self
   if not phases_fit(status, fleet, plan, phase, previous)
-      or not backfills_fit(status, plan, phase, unverified)
+      or not backfills_fit(status, plan, phase, unvalidated)
       or not purges_fit(status, fleet, plan, phase, previous, unpurged) {
     return none
   }
 
-  backfill_waits = backfill_waits_of(plan, unverified)
-  purge_waits = purge_waits_of(plan, unpurged)
+  backfill_blockers = backfill_blockers_of(plan, unvalidated)
+  purge_blockers = purge_blockers_of(plan, unpurged)
   Coordinator {
     status,
     fleet,
     plan,
     phase,
     previous,
-    unverified,
+    unvalidated,
     unpurged,
-    backfill_waits,
-    purge_waits,
+    backfill_blockers,
+    purge_blockers,
   }
 }
 
@@ -129,15 +135,15 @@ fn phases_fit(status: Status, fleet: Fleet, plan: Plan, phase: Phase, previous: 
 
 // The work that's left is for this change, and none of it is overdue. No key has been covered for a
 // job that can't have opened yet.
-fn backfills_fit(status: Status, plan: Plan, phase: Phase, unverified: Map<Text, KeySet>) -> Bool {
+fn backfills_fit(status: Status, plan: Plan, phase: Phase, unvalidated: Map<Text, KeySet>) -> Bool {
   is_too_soon = Int(phase.added) < Int(Stage.backfill)
-  (not phase.added.is_read or unverified.is_empty())
-    and unverified.all((element, _) => plan.role(element) == :added)
+  (not phase.added.is_read or unvalidated.is_empty())
+    and unvalidated.all((element, _) => plan.role(element) == :added)
     and plan.entries.all(
       (element, entry) => entry.role != :added
         or status.is_reversed()
-        or not (is_too_soon or entry.depends_on.any(dependency => unverified.has(dependency)))
-        or is_untouched(unverified, element)
+        or not (is_too_soon or entry.depends_on.any(dependency => unvalidated.has(dependency)))
+        or is_untouched(unvalidated, element)
     )
 }
 

@@ -11,6 +11,7 @@ must only panic explicitly
 
 import format
 import json { Json }
+import ./blockers { Blockers }
 import ./checksums
 import ./fleet { Fleet }
 import ./keyspace { KeySet }
@@ -18,7 +19,6 @@ import ./lease_table
 import ./plans { Phase, Plan, Role }
 import ./stages
 import ./steps
-import ./waits { Waits }
 
 pub type Stage = stages.Stage
 pub type Version = fleet.Version
@@ -81,18 +81,18 @@ pub type Coordinator {
   phase: Phase,
   previous: Phase,
   // Each added element that hasn't passed validation, and the keys left to backfill.
-  unverified: Map<Text, KeySet>,
+  unvalidated: Map<Text, KeySet>,
   // Each element that's on its way out and may still have data, and the keys left to purge.
   unpurged: Map<Text, KeySet>,
   // These follow from the plan and the work that's left, so they aren't saved.
-  backfill_waits: Waits,
-  purge_waits: Waits,
+  backfill_blockers: Blockers,
+  purge_blockers: Blockers,
 }
   claim phases_fit(@status, @fleet, @plan, @phase, @previous)
-  claim backfills_fit(@status, @plan, @phase, @unverified)
+  claim backfills_fit(@status, @plan, @phase, @unvalidated)
   claim purges_fit(@status, @fleet, @plan, @phase, @previous, @unpurged)
-  claim are_backfill_waits(@backfill_waits, @plan, @unverified)
-  claim are_purge_waits(@purge_waits, @plan, @unpurged)
+  claim are_backfill_blockers(@backfill_blockers, @plan, @unvalidated)
+  claim are_purge_blockers(@purge_blockers, @plan, @unpurged)
   // Each call leaves alone what isn't its business.
   claim every pub method except [begin] { identical(@plan, old @plan) }
   claim every pub method except [advance] { @version() == (old self).version() }
@@ -113,7 +113,7 @@ pub type Coordinator {
   claim every pub method except [report_covered, report_valid] { gains_nothing(old self, self) }
   // No work that was reported is asked for again, unless the change is turned around.
   claim every pub method except [begin, roll_back, report_invalid, report_covered, report_valid] {
-    identical(@unverified, old @unverified) and identical(@unpurged, old @unpurged)
+    identical(@unvalidated, old @unvalidated) and identical(@unpurged, old @unpurged)
   }
   // A process can keep the duties that it was given for as long as it runs their version.
   claim every pub method {
@@ -157,10 +157,10 @@ pub fn Coordinator.new(schema: [Element]) -> Coordinator fails PlanError {
     plan,
     phase,
     previous: phase,
-    unverified: Map(),
+    unvalidated: Map(),
     unpurged: Map(),
-    backfill_waits: Waits.new(),
-    purge_waits: Waits.new(),
+    backfill_blockers: Blockers.new(),
+    purge_blockers: Blockers.new(),
   }
 }
 
@@ -222,10 +222,10 @@ pub fn Coordinator.begin(edit self, change: Change) fails PlanError | ChangeInPr
   @status = :applying
   @phase = plan.first_phase()
   @previous = @phase
-  @unverified = all_keys_of(plan, :added)
+  @unvalidated = all_keys_of(plan, :added)
   @unpurged = all_keys_of(plan, :dropped)
-  @backfill_waits = backfill_waits_of(plan, @unverified)
-  @purge_waits = purge_waits_of(plan, @unpurged)
+  @backfill_blockers = backfill_blockers_of(plan, @unvalidated)
+  @purge_blockers = purge_blockers_of(plan, @unpurged)
   @plan = plan
 }
 
@@ -292,7 +292,7 @@ pub fn Coordinator.advance(edit self) -> Advance {
 
 fn Coordinator.has_work_before(self, next: Phase) -> Bool {
   match next {
-    :switched => not @unverified.is_empty()
+    :switched => not @unvalidated.is_empty()
     :changed | :unchanged => not @unpurged.is_empty()
     :deleting_new | :writing_new | :filling_new | :writing_old | :deleting_old => false
   }
