@@ -30,7 +30,7 @@ pub fn Coordinator.jobs(self) -> List<Job> {
     if @is_open(job) { result.has(job) }
   }
 
-  elements = if @is_filling() { @unvalidated.keys() } else { @unpurged.keys() }
+  elements = if @is_filling() { @unvalidated.keys_left.keys() } else { @unpurged.keys_left.keys() }
   prove every job: Job {
     if @is_open(job) { elements.has(job.element) }
   }
@@ -55,13 +55,13 @@ pub fn Coordinator.is_open(self, job: Job) -> Bool {
 // There's no need to wait for the processes, since one that's behind is at write-only.
 fn Coordinator.can_backfill(self, element: Str) -> Bool {
   @is_filling()
-    and @unvalidated.get(element) is some(keys)
+    and @unvalidated.keys_left.get(element) is some(keys)
     and not keys.is_empty()
-    and not @backfill_blockers.is_blocked(element)
+    and not @unvalidated.blockers.is_blocked(element)
 }
 
 fn Coordinator.can_validate(self, element: Str) -> Bool {
-  @is_filling() and @unvalidated.get(element) is some(keys) and keys.is_empty()
+  @is_filling() and @unvalidated.keys_left.get(element) is some(keys) and keys.is_empty()
 }
 
 fn Coordinator.is_filling(self) -> Bool { @status is :applying and @phase == :filling_new }
@@ -71,7 +71,7 @@ fn Coordinator.can_purge(self, element: Str) -> Bool {
   @unpurged.has(element)
     and @stage(element) == :delete_only
     and @fleet.is_caught_up()
-    and not @purge_blockers.is_blocked(element)
+    and not @unpurged.blockers.is_blocked(element)
 }
 
 // Returns the keys that a backfill or a purge has yet to cover, in order.
@@ -92,8 +92,8 @@ pub fn Coordinator.remaining_keys(self, job: Job) -> List<KeyRange> fails JobErr
 
   if not @is_open(job) { fail :not_open(job) }
   match job.task {
-    :backfill => @unvalidated[job.element].ranges()
-    :purge => @unpurged[job.element].ranges()
+    :backfill => @unvalidated.keys_left[job.element].ranges()
+    :purge => @unpurged.keys_left[job.element].ranges()
     :validate => fail :wrong_task(job)
   }
 }
@@ -119,13 +119,15 @@ pub fn Coordinator.report_covered(edit self, job: Job, keys: KeyRange) fails Job
 
   if not @is_open(job) { fail :not_open(job) }
   match job.task {
-    :backfill => @unvalidated[job.element].remove(keys)
+    :backfill => @unvalidated.cover(job.element, keys)
     :purge => {
-      prove every other, _ in @unpurged { not @plan.dependencies_of(other).has(job.element) }
-      @unpurged[job.element].remove(keys)
-      if @unpurged[job.element].is_empty() {
-        _ = @unpurged.swap_remove(job.element)
-        @purge_blockers.release(@plan.dependencies_of(job.element), job.element)
+      prove every other, _ in @unpurged.keys_left {
+        not @plan.dependencies_of(other).has(job.element)
+      }
+
+      @unpurged.cover(job.element, keys)
+      if @unpurged.keys_left[job.element].is_empty() {
+        @unpurged.finish(job.element, waiting: @plan.dependencies_of(job.element))
       }
     }
     :validate => fail :wrong_task(job)
@@ -149,87 +151,7 @@ pub fn Coordinator.report_valid(edit self, job: Job) fails JobError {
 
   if not @is_open(job) { fail :not_open(job) }
   if job.task != :validate { fail :wrong_task(job) }
-  _ = @unvalidated.swap_remove(job.element)
-  @backfill_blockers.release(@plan.dependents_of(job.element), job.element)
-}
-
-fn all_keys_of(plan: Plan, role: Role) -> Map<Text, KeySet> {
-  claim every element: Text { result.has(element) == (plan.role(element) == role) }
-  claim every _, keys in result { keys.is_all() }
-
-  var pending = Map<Text, KeySet>()
-  for element, entry in plan.entries {
-    if entry.role == role { pending[element] = KeySet.all() }
-  }
-
-  pending
-}
-
-fn backfill_blockers_of(plan: Plan, unvalidated: Map<Text, KeySet>) -> Blockers {
-  claim are_backfill_blockers(result, plan, unvalidated)
-
-  var blockers = Blockers.new()
-  for element, entry in plan.entries {
-    invariant every a: Text {
-      every b: Text {
-        blockers.has(a, b)
-          == (not _rest.has(a) and plan.dependencies_of(a).has(b) and unvalidated.has(b))
-      }
-    }
-
-    for dependency in entry.depends_on {
-      if unvalidated.has(dependency) { blockers.add(element, dependency) }
-    }
-  }
-
-  blockers
-}
-
-// A backfill waits for each of its dependencies that has yet to pass validation.
-spec fn are_backfill_blockers(
-  blockers: Blockers,
-  plan: Plan,
-  unvalidated: Map<Text, KeySet>,
-) -> Bool {
-  every element: Text {
-    every other: Text {
-      blockers.has(element, other)
-        == (plan.dependencies_of(element).has(other) and unvalidated.has(other))
-    }
-  }
-}
-
-fn purge_blockers_of(plan: Plan, unpurged: Map<Text, KeySet>) -> Blockers {
-  claim are_purge_blockers(result, plan, unpurged)
-
-  var blockers = Blockers.new()
-  for element, _ in unpurged {
-    invariant every a: Text {
-      every b: Text {
-        blockers.has(a, b)
-          == (not _rest.has(b) and plan.dependencies_of(b).has(a) and unpurged.has(b))
-      }
-    }
-
-    for dependency in plan.dependencies_of(element) { blockers.add(dependency, element) }
-  }
-
-  blockers
-}
-
-// A purge waits for each of its dependents that has yet to be purged.
-spec fn are_purge_blockers(blockers: Blockers, plan: Plan, unpurged: Map<Text, KeySet>) -> Bool {
-  every element: Text {
-    every other: Text {
-      blockers.has(element, other)
-        == (plan.dependencies_of(other).has(element) and unpurged.has(other))
-    }
-  }
-}
-
-// Whether the element still has every key left to cover.
-fn is_untouched(pending: Map<Text, KeySet>, element: Str) -> Bool {
-  pending.get(element) is some(keys) and keys.is_all()
+  @unvalidated.finish(job.element, waiting: @plan.dependents_of(job.element))
 }
 
 // Whether the coordinator would let this key of the element be read with no further backfill.
@@ -285,6 +207,6 @@ spec fn gains_nothing(before: Coordinator, after: Coordinator) -> Bool {
   }
 }
 
-spec fn is_pending(pending: Map<Text, KeySet>, element: Str, key: [u8]) -> Bool {
-  pending.get(element) is some(keys) and keys.has(key)
+spec fn is_pending(pending: Backlog, element: Str, key: [u8]) -> Bool {
+  pending.keys_left.get(element) is some(keys) and keys.has(key)
 }

@@ -72,6 +72,5 @@ fn Coordinator.turn_around(edit self, take cause: Cause) {
   proved require @status is :applying and @plan.is_reversible(@phase)
 
   @status = :rolling_back(cause)
-  @unpurged = all_keys_of(@plan, :added)
-  @purge_blockers = purge_blockers_of(@plan, @unpurged)
+  @unpurged = Backlog.of_purges(@plan, all_keys_of(@plan, :added))
 }

@@ -13,8 +13,8 @@ pub Coordinator is Json {
       plan: @plan,
       phase: @phase,
       previous: @previous,
-      unvalidated: @unvalidated,
-      unpurged: @unpurged,
+      unvalidated: @unvalidated.keys_left,
+      unpurged: @unpurged.keys_left,
     })
 
     checksum = checksums.checksum_of(contents) else panic("a save has no fraction or repeated name")
@@ -99,26 +99,17 @@ Contents is Json {
 
 // Returns none for progress that can't have been made.
 fn Contents.restore(take self) -> Coordinator? {
-  Contents { status, fleet, plan, phase, previous, unvalidated, unpurged } = take self
+  Contents { status, fleet, plan, phase, previous, unvalidated: to_backfill, unpurged: to_purge } =
+    take self
+  unvalidated = Backlog.of_backfills(plan, to_backfill)
+  unpurged = Backlog.of_purges(plan, to_purge)
   if not phases_fit(status, fleet, plan, phase, previous)
       or not backfills_fit(status, plan, phase, unvalidated)
       or not purges_fit(status, fleet, plan, phase, previous, unpurged) {
     return none
   }
 
-  backfill_blockers = backfill_blockers_of(plan, unvalidated)
-  purge_blockers = purge_blockers_of(plan, unpurged)
-  Coordinator {
-    status,
-    fleet,
-    plan,
-    phase,
-    previous,
-    unvalidated,
-    unpurged,
-    backfill_blockers,
-    purge_blockers,
-  }
+  Coordinator { status, fleet, plan, phase, previous, unvalidated, unpurged }
 }
 
 // These three are claimed of every coordinator, so a restore has to test them.
@@ -135,15 +126,15 @@ fn phases_fit(status: Status, fleet: Fleet, plan: Plan, phase: Phase, previous: 
 
 // The work that's left is for this change, and none of it is overdue. No key has been covered for a
 // job that can't have opened yet.
-fn backfills_fit(status: Status, plan: Plan, phase: Phase, unvalidated: Map<Text, KeySet>) -> Bool {
+fn backfills_fit(status: Status, plan: Plan, phase: Phase, unvalidated: Backlog) -> Bool {
   is_too_soon = Int(phase.added) < Int(Stage.backfill)
   (not phase.added.is_read or unvalidated.is_empty())
-    and unvalidated.all((element, _) => plan.role(element) == :added)
+    and unvalidated.keys_left.all((element, _) => plan.role(element) == :added)
     and plan.entries.all(
       (element, entry) => entry.role != :added
         or status.is_reversed()
         or not (is_too_soon or entry.depends_on.any(dependency => unvalidated.has(dependency)))
-        or is_untouched(unvalidated, element)
+        or unvalidated.is_untouched(element)
     )
 }
 
@@ -154,20 +145,20 @@ fn purges_fit(
   plan: Plan,
   phase: Phase,
   previous: Phase,
-  unpurged: Map<Text, KeySet>,
+  unpurged: Backlog,
 ) -> Bool {
   leaving = status.leaving_role()
   stage = phase.stage(leaving)
   is_too_soon = stage.is_written or (stage.is_deleted and not fleet.is_caught_up())
   (stage != :absent or previous == phase or unpurged.is_empty())
-    and unpurged.all((element, keys) => plan.role(element) == leaving and not keys.is_empty())
-    and plan.entries.all(
-      (element, entry) => entry.role != leaving
-        or not is_too_soon
-        or is_untouched(unpurged, element)
+    and unpurged.keys_left.all(
+      (element, keys) => plan.role(element) == leaving and not keys.is_empty()
     )
-    and unpurged.all(
+    and plan.entries.all(
+      (element, entry) => entry.role != leaving or not is_too_soon or unpurged.is_untouched(element)
+    )
+    and unpurged.keys_left.all(
       (element, _) => plan.dependencies_of(element)
-        .all(dependency => plan.role(dependency) == :kept or is_untouched(unpurged, dependency))
+        .all(dependency => plan.role(dependency) == :kept or unpurged.is_untouched(dependency))
     )
 }

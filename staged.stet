@@ -11,7 +11,7 @@ must only panic explicitly
 
 import format
 import json { Json }
-import ./blockers { Blockers }
+import ./backlog { Backlog, all_keys_of }
 import ./checksums
 import ./fleet { Fleet }
 import ./keyspace { KeySet }
@@ -81,18 +81,15 @@ pub type Coordinator {
   phase: Phase,
   previous: Phase,
   // Each added element that hasn't passed validation, and the keys left to backfill.
-  unvalidated: Map<Text, KeySet>,
+  unvalidated: Backlog,
   // Each element that's on its way out and may still have data, and the keys left to purge.
-  unpurged: Map<Text, KeySet>,
-  // These follow from the plan and the work that's left, so they aren't saved.
-  backfill_blockers: Blockers,
-  purge_blockers: Blockers,
+  unpurged: Backlog,
 }
   claim phases_fit(@status, @fleet, @plan, @phase, @previous)
   claim backfills_fit(@status, @plan, @phase, @unvalidated)
   claim purges_fit(@status, @fleet, @plan, @phase, @previous, @unpurged)
-  claim are_backfill_blockers(@backfill_blockers, @plan, @unvalidated)
-  claim are_purge_blockers(@purge_blockers, @plan, @unpurged)
+  claim @unvalidated.is_in_backfill_order(@plan)
+  claim @unpurged.is_in_purge_order(@plan)
   // Each call leaves alone what isn't its business.
   claim every pub method except [begin] { identical(@plan, old @plan) }
   claim every pub method except [advance] { @version() == (old self).version() }
@@ -157,10 +154,8 @@ pub fn Coordinator.new(schema: [Element]) -> Coordinator fails PlanError {
     plan,
     phase,
     previous: phase,
-    unvalidated: Map(),
-    unpurged: Map(),
-    backfill_blockers: Blockers.new(),
-    purge_blockers: Blockers.new(),
+    unvalidated: Backlog.empty(),
+    unpurged: Backlog.empty(),
   }
 }
 
@@ -222,10 +217,8 @@ pub fn Coordinator.begin(edit self, change: Change) fails PlanError | ChangeInPr
   @status = :applying
   @phase = plan.first_phase()
   @previous = @phase
-  @unvalidated = all_keys_of(plan, :added)
-  @unpurged = all_keys_of(plan, :dropped)
-  @backfill_blockers = backfill_blockers_of(plan, @unvalidated)
-  @purge_blockers = purge_blockers_of(plan, @unpurged)
+  @unvalidated = Backlog.of_backfills(plan, all_keys_of(plan, :added))
+  @unpurged = Backlog.of_purges(plan, all_keys_of(plan, :dropped))
   @plan = plan
 }
 
