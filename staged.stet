@@ -5,7 +5,7 @@
 
 pub module
 
-part jobs, lease_calls, rollback, saving
+part job_specs, jobs, lease_calls, rollback, saving
 
 must only panic explicitly
 
