@@ -97,7 +97,7 @@ Contents is Json {
   unvalidated as "unverified"
 }
 
-// Returns none for progress that can't have been made.
+// Returns none for progress that can't have been made, which is whatever breaks an invariant.
 fn Contents.restore(take self) -> Coordinator? {
   Contents { status, fleet, plan, phase, previous, unvalidated: to_backfill, unpurged: to_purge } =
     take self
@@ -110,55 +110,4 @@ fn Contents.restore(take self) -> Coordinator? {
   }
 
   Coordinator { status, fleet, plan, phase, previous, unvalidated, unpurged }
-}
-
-// These three are claimed of every coordinator, so a restore has to test them.
-
-fn phases_fit(status: Status, fleet: Fleet, plan: Plan, phase: Phase, previous: Phase) -> Bool {
-  -1 <= Int(phase) - Int(previous) <= 1
-    and Int(plan.first_phase()) <= Int(phase) <= Int(plan.last_phase())
-    and (status.is_busy() or (fleet.is_caught_up() and phase == status.goal(plan)))
-    // Those that are behind run a version that the change has left, and no rollback went too far.
-    and (not status.is_reversed() or (plan.is_reversible(phase) and plan.is_reversible(previous)))
-    and (status.is_reversed() or Int(previous) <= Int(phase))
-    and (previous != phase or (phase == plan.first_phase() and fleet.is_caught_up()))
-}
-
-// The work that's left is for this change, and none of it is overdue. No key has been covered for a
-// job that can't have opened yet.
-fn backfills_fit(status: Status, plan: Plan, phase: Phase, unvalidated: Backlog) -> Bool {
-  is_too_soon = Int(phase.added) < Int(Stage.backfill)
-  (not phase.added.is_read or unvalidated.is_empty())
-    and unvalidated.keys_left.all((element, _) => plan.role(element) == :added)
-    and plan.entries.all(
-      (element, entry) => entry.role != :added
-        or status.is_reversed()
-        or not (is_too_soon or entry.depends_on.any(dependency => unvalidated.has(dependency)))
-        or unvalidated.is_untouched(element)
-    )
-}
-
-// The same goes for purges.
-fn purges_fit(
-  status: Status,
-  fleet: Fleet,
-  plan: Plan,
-  phase: Phase,
-  previous: Phase,
-  unpurged: Backlog,
-) -> Bool {
-  leaving = status.leaving_role()
-  stage = phase.stage(leaving)
-  is_too_soon = stage.is_written or (stage.is_deleted and not fleet.is_caught_up())
-  (stage != :absent or previous == phase or unpurged.is_empty())
-    and unpurged.keys_left.all(
-      (element, keys) => plan.role(element) == leaving and not keys.is_empty()
-    )
-    and plan.entries.all(
-      (element, entry) => entry.role != leaving or not is_too_soon or unpurged.is_untouched(element)
-    )
-    and unpurged.keys_left.all(
-      (element, _) => plan.dependencies_of(element)
-        .all(dependency => plan.role(dependency) == :kept or unpurged.is_untouched(dependency))
-    )
 }

@@ -5,7 +5,7 @@
 
 pub module
 
-part job_specs, jobs, lease_calls, rollback, saving
+part invariants, job_specs, jobs, lease_calls, rollback, saving
 
 must only panic explicitly
 
@@ -85,9 +85,11 @@ pub type Coordinator {
   // Each element that's on its way out and may still have data, and the keys left to purge.
   unpurged: Backlog,
 }
+  // invariants.stet has the rules behind these three, and the reason for each.
   claim phases_fit(@status, @fleet, @plan, @phase, @previous)
   claim backfills_fit(@status, @plan, @phase, @unvalidated)
   claim purges_fit(@status, @fleet, @plan, @phase, @previous, @unpurged)
+  // Each job is blocked by just the unfinished elements that it has to come after.
   claim @unvalidated.is_in_backfill_order(@plan)
   claim @unpurged.is_in_purge_order(@plan)
   // Each call leaves alone what isn't its business.
