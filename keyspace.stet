@@ -88,8 +88,8 @@ fn range_of(entry: sorted.Entry<List<u8>, List<u8>?>) -> KeyRange {
   KeyRange { start: entry.key, end: entry.value }
 }
 
-// Earlier builds saved an open range with no end, so here that's accepted. These are the keys that
-// are left, and a range that has lost its end can only add to them.
+// Builds before `"end":null` saved an open range with no end, so here that's accepted. These are
+// the keys that are left, and a range that has lost its end can only add to them.
 pub KeySet is Json {
   fn put_to(self, edit out: json.Out, levels: format.Levels) {
     SavedKeys { ranges: @ranges().map(SentRange.of) }.put_to(edit out, levels)

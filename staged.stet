@@ -5,7 +5,7 @@
 
 pub module
 
-part invariants, job_specs, jobs, lease_calls, rollback, saving
+part invariants, job_specs, jobs, lease_calls, rollback, save_forms, saving
 
 must only panic explicitly
 
