@@ -1,5 +1,7 @@
 // The running processes, and the version, the token and any lease that each of them has.
 
+part fleet_saving
+
 import format
 import json { Json }
 import ./lease_table { Lease, LeaseError, Leases, Time }
@@ -60,90 +62,6 @@ fn fit_together(
     and behind.all(process => latest > 1 and not current.has(process) and tokens.has(process))
     and tokens.all((process, _) => current.has(process) or behind.has(process))
     and tokens.all((_, token) => Token(1) <= token < next_token)
-}
-
-pub Fleet is Json {
-  fn put_to(self, edit out: json.Out, levels: format.Levels) {
-    SavedFleet {
-      latest: @latest,
-      current: @current,
-      behind: @behind,
-      tokens: @tokens,
-      next_token: @next_token,
-      time: @leases.time,
-      leases: @leases.held,
-      lease_count: @leases.held.size,
-    }.put_to(edit out, levels)
-  }
-
-  fn get_from<I: format.Reader of json.In>(edit input: I, levels: format.Levels) -> Fleet? {
-    saved = try SavedFleet.get_from(edit input, levels)
-    leases = saved.restore_leases() else return input.read_or_unfit(
-      none,
-      "must have the time and all its leases, none of them over or with more left than its length",
-    )
-
-    is_before_leases = saved.is_before_leases()
-    SavedFleet { latest, current, behind, tokens: saved_tokens, next_token: saved_next, .. } =
-      take saved
-    (tokens, next_token) = match take (saved_tokens, saved_next) {
-      (some(tokens), some(next_token)) => (tokens, next_token)
-      // If a save that had tokens were given new ones, an earlier run's could come round again.
-      (none, none) if is_before_leases => first_tokens(current.keys() + behind.keys())
-      else => return input.read_or_unfit(none, "must have both tokens and next_token")
-    }
-
-    if not fit_together(latest, current, behind, tokens, next_token)
-        or Set.of(tokens.values()).size != tokens.size {
-      return input.read_or_unfit(
-        none,
-        "must give each process one version, and its own token below next_token",
-      )
-    }
-
-    if not leases.held.all((process, _) => tokens.has(process)) {
-      return input.read_or_unfit(none, "must have no lease that belongs to no process")
-    }
-
-    Fleet { latest, current, behind, tokens, next_token, leases }
-  }
-}
-
-// Builds from before there were tokens saved only the first three fields, and those from before
-// leases the first five. The three have no defaults, or a save that had lost one would forget
-// running processes.
-data SavedFleet {
-  latest: Version,
-  current: Set<Text>,
-  behind: Set<Text>,
-  tokens: Map<Text, Token>?,
-  next_token: Token?,
-  time: Time?,
-  leases: Map<Text, Lease>?,
-  // Without this, a process that had lost its lease would pass for one that never had any.
-  lease_count: Int?,
-  others: json.Unknown = json.Unknown.empty(),
-}
-
-SavedFleet is Json { null_is_none = false }
-
-// An unknown field may be a later one that's misnamed, and no earlier build wrote any.
-fn SavedFleet.is_before_leases(self) -> Bool {
-  @time is none and @leases is none and @lease_count is none and @others == json.Unknown.empty()
-}
-
-fn SavedFleet.restore_leases(self) -> Leases? {
-  if @is_before_leases() { return Leases.new(0) }
-  held = try @leases
-  if @lease_count != held.size { return none }
-  Leases.of(try @time, held)
-}
-
-// Returns a token for each of these processes, and the next one to give.
-fn first_tokens(processes: [Text]) -> (Map<Text, Token>, Token) {
-  var tokens = Map<Text, Token>()
-  for at, process in processes { tokens[process] = Token(at + 1) }
-  (tokens, Token(processes.size + 1))
 }
 
 pub fn Fleet.new() -> Fleet {

@@ -3,9 +3,9 @@
 //
 // - Sealed, with a checksum: `Sealed.open`, in saving.stet.
 // - Before checksums, with the contents at the top: `SaveForm.read`, below.
-// - Before leases, with no time or leases in `fleet`: `Fleet`'s reader, in fleet.stet.
+// - Before leases, with no time or leases in `fleet`: `SavedFleet.upgrade`, in fleet_saving.stet.
 // - Before `"end":null`, with no end in an open range: `KeySet`'s reader, in keyspace.stet.
-// - Before tokens, with none in `fleet`: `Fleet`'s reader again.
+// - Before tokens, with none in `fleet`: `SavedFleet.upgrade` again.
 //
 // Each earlier form also lacks whatever those above it lack.
 
