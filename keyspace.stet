@@ -6,6 +6,7 @@
 import format
 import json { Json }
 import sorted { SortedMap }
+import ./unknown_fields
 
 // The keys from `start` up to but not including `end`. With no end, it includes all later keys.
 pub data KeyRange { start: List<u8>, end: List<u8>? = none }
@@ -19,10 +20,7 @@ pub KeyRange is Json {
 
   fn get_from<I: format.Reader of json.In>(edit input: I, levels: format.Levels) -> KeyRange? {
     sent = try SentRange.get_from(edit input, levels)
-    if sent.others != json.Unknown.empty() {
-      return input.read_or_unfit(none, "must have no unknown field")
-    }
-
+    try unknown_fields.refuse(edit input, sent.others)
     end = sent.end
       else return input.read_or_unfit(none, "must have an end, which is null if it's open")
     KeyRange { start: sent.start, end }
@@ -97,8 +95,8 @@ pub KeySet is Json {
 
   fn get_from<I: format.Reader of json.In>(edit input: I, levels: format.Levels) -> KeySet? {
     saved = try SavedKeys.get_from(edit input, levels)
-    if saved.ranges.any(sent => sent.others != json.Unknown.empty()) {
-      return input.read_or_unfit(none, "must have no range with an unknown field")
+    for sent in saved.ranges {
+      try unknown_fields.refuse(edit input, sent.others, "must have no range with an unknown field")
     }
 
     ranges = saved.ranges.map(sent => KeyRange { start: sent.start, end: sent.end else none })

@@ -4,6 +4,7 @@ import format
 import graph
 import json { Json }
 import ./stages { Stage }
+import ./unknown_fields
 
 // An index, a field, a constraint or anything else that processes have to keep up to date. It
 // depends on the elements that it's computed from.
@@ -17,10 +18,7 @@ pub Element is Json {
 
   fn get_from<I: format.Reader of json.In>(edit input: I, levels: format.Levels) -> Element? {
     sent = try SentElement.get_from(edit input, levels)
-    if sent.others != json.Unknown.empty() {
-      return input.read_or_unfit(none, "must have no unknown field")
-    }
-
+    try unknown_fields.refuse(edit input, sent.others)
     Element { name: sent.name, depends_on: sent.depends_on }
   }
 }
@@ -33,7 +31,8 @@ data SentElement is Json {
 
 pub data Change { add: List<Element> = [], drop: List<Text> = [] }
 
-// So is such a change, since it could drop an element without adding what replaces it.
+// A change with a misnamed field is refused, since it could drop an element without adding what
+// replaces it.
 pub Change is Json {
   fn put_to(self, edit out: json.Out, levels: format.Levels) {
     SentChange { add: @add, drop: @drop }.put_to(edit out, levels)
@@ -41,10 +40,7 @@ pub Change is Json {
 
   fn get_from<I: format.Reader of json.In>(edit input: I, levels: format.Levels) -> Change? {
     sent = try SentChange.get_from(edit input, levels)
-    if sent.others != json.Unknown.empty() {
-      return input.read_or_unfit(none, "must have no unknown field")
-    }
-
+    try unknown_fields.refuse(edit input, sent.others)
     Change { add: sent.add, drop: sent.drop }
   }
 }
