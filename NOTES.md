@@ -12,7 +12,7 @@ A process that's dropped because its lease ran out counts as having left.
    until the backfill has covered every key, and it has passed validation.
 4. Nothing is purged while a process may still write it, or forgotten before it's purged.
 5. In whatever order ranges are reported, the keys left are just those that no report covered.
-6. No element is ever at a later stage than one that it depends on.
+6. No element is ever at a later stage than one that it depends on, though they may share one.
 7. A rollback passes through the same stages in reverse, and leaves me the schema that I had.
 8. No leave, version report or renewal from an earlier run of a process, however late or often it
    comes, changes anything about a later run.
@@ -62,8 +62,10 @@ A process that's dropped because its lease ran out counts as having left.
   order.
 - A save is refused if a process has no token, two share one, a token has no process, or a later
   join would be given one that's in use.
+- A save is refused if it has lost the time, or all or part of one process's lease, or has a lease
+  that belongs to no process, is already over, or has more left than its length.
 - The processes in a save from before tokens get the same tokens each time that it's restored.
 - A save from before leases is refused if its `fleet` has an unknown field, since that may be the
   time or the leases under a wrong name.
-- In a save, a range with no `end` is open, as builds wrote it before they wrote `"end":null`. A save
-  lists the keys that are left, so an `end` that's lost there can only ask for work again.
+- In a save, a range with no `end` is open, as builds before `"end":null` wrote it. A save lists the
+  keys that are left, so an `end` that's lost there can only ask for work again.

@@ -184,7 +184,8 @@ test "an unsealed save is sealed when it's next saved, and a damaged one says wh
     (
       `"time":0,`,
       "",
-      `"fleet": must have the time and all its leases, none of them over or with more left than its length`,
+      `"fleet": must have the time and all its leases, `
+        + "none of them over or with more left than its length",
     ),
     (`"next_token":2,`, "", `"fleet": must have both tokens and next_token`),
     (
