@@ -14,7 +14,7 @@ internal spec fn Coordinator.counts_as_filled(self, element: Str, key: [u8]) -> 
 // Whether it would let the element be read with no further validation.
 internal spec fn Coordinator.counts_as_valid(self, element: Str) -> Bool {
   if @plan.role(element) == :added {
-    not @status.is_reversed() and not @unvalidated.has(element)
+    not @status.is_reversed() and not @unvalidated.keys_left.has(element)
   } else {
     @stage(element).is_written
   }
@@ -28,8 +28,8 @@ internal spec fn Coordinator.counts_as_purged(self, element: Str, key: [u8]) -> 
 
 // Whether the element is at a stage that it can't leave until a job has been reported.
 spec fn Coordinator.owes_work(self, element: Str) -> Bool {
-  (@status is :applying and @stage(element) == :backfill and @unvalidated.has(element))
-    or (@stage(element) == :delete_only and @unpurged.has(element))
+  (@status is :applying and @stage(element) == :backfill and @unvalidated.keys_left.has(element))
+    or (@stage(element) == :delete_only and @unpurged.keys_left.has(element))
 }
 
 spec fn Coordinator.counts_as_covered(self, job: Job, key: [u8]) -> Bool {
